@@ -20,6 +20,13 @@ pub type Event =
   | unpin(story: Text)
   | withdraw(story: Text)
 
+pub fn Event.story_name(self) -> Str {
+  match self {
+    :publish(story) => story.name
+    :readers(name, _) | :breaking(name) | :pin(name, _) | :unpin(name) | :withdraw(name) => name
+  }
+}
+
 pub data TimedEvent { at: Minute, event: Event }
 
 pub table SyntaxError | message: Str {

@@ -1,0 +1,75 @@
+// What the newsdesk has said so far: which stories there are, and which of them are pinned,
+// breaking or withdrawn.
+import ./events { Event, Minute, Story }
+import ./layout { Slot, section_of }
+
+pub const breaking_minutes = 60
+
+pub type Desk {
+  pub readonly stories: Map<Text, Story> = Map(),
+  pub readonly published_at: Map<Text, Minute> = Map(),
+  pub readonly broke_at: Map<Text, Minute> = Map(),
+  pub readonly withdrawn: Set<Text> = Set(),
+  pub readonly pins: Map<Slot, Text> = Map(),
+}
+
+// An event that no newsdesk could have sent.
+pub table Mistake | message: Str {
+  name_taken      | "a story with that name has already been published"
+  not_published   | "no story with that name has been published yet"
+  wrong_nation    | "a nation's slots take only that nation's stories"
+}
+
+pub fn Desk.new() -> Desk { Desk {} }
+
+pub fn Desk.story(self, name: Str) -> read Story {
+  @stories.get(name) else panic("only published stories are scored or placed")
+}
+
+pub fn Desk.is_pinned(self, name: Str) -> Bool { @pins.any((_, pinned) => pinned == name) }
+
+pub fn Desk.is_breaking(self, name: Str, now: Minute) -> Bool {
+  @broke_at.get(name) is some(start) and now < start + breaking_minutes
+}
+
+pub fn Desk.mistake_in(self, event: Event) -> Mistake? {
+  if event is :publish(story) {
+    return if @stories.has(story.name) { :name_taken } else { none }
+  }
+
+  story = @stories.get(event.story_name()) else return :not_published
+  if event is :pin(_, slot) and section_of(slot) != :uk and section_of(slot) != story.section {
+    return :wrong_nation
+  }
+
+  none
+}
+
+// A withdrawal is final. An editor may act on a story without having heard of one, so that's not a
+// mistake, but it has no effect.
+pub fn Desk.ignores(self, event: Event) -> Bool { @withdrawn.has(event.story_name()) }
+
+pub fn Desk.apply(edit self, now: Minute, event: Event) {
+  require @mistake_in(event) is none
+
+  if @ignores(event) { return }
+  match event {
+    :publish(story) => {
+      @stories[story.name] = story
+      @published_at[story.name] = now
+    }
+    :readers(_, _) => {}  // These only matter to the scores.
+    :breaking(name) => @broke_at[name] = now
+    :pin(name, slot) => {
+      @unpin(name)
+      @pins[slot] = name
+    }
+    :unpin(name) => @unpin(name)
+    :withdraw(name) => {
+      @unpin(name)
+      _ = @withdrawn.add(name)
+    }
+  }
+}
+
+fn Desk.unpin(edit self, name: Str) { @pins.retain((_, pinned) => pinned != name) }
