@@ -26,6 +26,8 @@ pub fn Desk.story(self, name: Str) -> read Story {
   @stories.get(name) else panic("only published stories are scored or placed")
 }
 
+pub fn Desk.is_live(self, name: Str) -> Bool { @stories.has(name) and not @withdrawn.has(name) }
+
 pub fn Desk.is_pinned(self, name: Str) -> Bool { @pins.any((_, pinned) => pinned == name) }
 
 pub fn Desk.is_breaking(self, name: Str, now: Minute) -> Bool {

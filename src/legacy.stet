@@ -1,0 +1,101 @@
+// The old Python module, in this program's terms. Its answers are checked here before they're used.
+import ./desk { Desk }
+import ./events { Event, Minute }
+import ./layout { Slot, section_of, slot_name }
+import ./page { Arrival, Departure, Page, Placement, Seat }
+import ./python { Basis, Filled, Homepage, Score }
+
+// One copy of the module, with its own memory of where stories have been.
+pub type Legacy { homepage: Homepage }
+
+pub data WrongAnswer { at: Minute, problem: Text }
+
+pub fn Legacy.open() -> Legacy { Legacy { homepage: Homepage.open() } }
+
+pub fn Legacy.tell(edit self, now: Minute, event: Event) {
+  match event {
+    :publish(story) => @homepage.publish(now, story)
+    :readers(story, count) => @homepage.set_readers(story, count)
+    :breaking(story) => @homepage.mark_breaking(now, story)
+    :pin(story, slot) => @homepage.pin(story, slot_name(slot))
+    :unpin(story) => @homepage.unpin(story)
+    :withdraw(story) => @homepage.withdraw(story)
+  }
+}
+
+// Has a score for every story that's published and not withdrawn.
+pub fn Legacy.scores(self, desk: Desk, now: Minute) -> Map<Text, Score> {
+  scores = @homepage.scores(now)
+  for story, _ in desk.stories {
+    if desk.is_live(story) and not scores.has(story) {
+      fail WrongAnswer { at: now, problem: "{story} has no score" }
+    }
+  }
+
+  scores
+}
+
+pub fn Legacy.remember(edit self, page: Page, now: Minute) {
+  showing = Map.of_pairs(page.occupants.map((slot, occupant) => (slot_name(slot), occupant.story)))
+  @homepage.remember(now, showing)
+}
+
+// The old placement.
+pub fn Legacy.place(self, before: Page, desk: Desk, now: Minute) -> Placement {
+  filled = @homepage.fill(now)
+  var placement = checked_seats(filled, desk, now)
+  for slot, occupant in before.occupants {
+    if placement.story_in(slot) == occupant.story { continue }
+    reason = departure(occupant.story, slot, placement, filled.crowded_out, desk)
+    placement.departures[slot] = reason
+  }
+
+  placement
+}
+
+table arrival(basis: Basis) -> Arrival {
+  :pinned   => :pinned
+  :breaking => :breaking
+  :score    => :sorted
+}
+
+fn checked_seats(filled: Filled, desk: Desk, now: Minute) -> Placement {
+  var placement = Placement {}
+  for entry in filled.slots {
+    slot = layout.slot_named(entry.slot)
+      else fail WrongAnswer { at: now, problem: "there's no slot {entry.slot}" }
+    if not desk.is_live(entry.story) {
+      fail WrongAnswer { at: now, problem: "{entry.story} is withdrawn or unpublished" }
+    }
+
+    if placement.slot_of(entry.story) is not none {
+      fail WrongAnswer { at: now, problem: "{entry.story} is on the page twice" }
+    }
+
+    placement.seats[slot] = Seat { story: entry.story, arrival: arrival(entry.basis) }
+  }
+
+  placement
+}
+
+// The old module says why each story is where it is, but never looks at the page before. So why a
+// story left its slot has to be worked out from where it went, and from what took its place.
+fn departure(
+  story: Str,
+  slot: Slot,
+  next: Placement,
+  crowded_out: [Text],
+  desk: Desk,
+) -> Departure {
+  if desk.withdrawn.has(story) { return :withdrawn }
+  if desk.is_pinned(story) { return :pinned_elsewhere }
+  successor = next.seats.get(slot)
+  if successor is some(seat) and seat.arrival is :pinned { return :lost_to_pin(seat.story) }
+  if section_of(slot) != desk.story(story).section { return :pin_ended }
+  if next.slot_of(story) is some(to) and to < slot and next.seats.get(to)?.arrival == :breaking {
+    return :rose_as_breaking
+  }
+
+  if successor is some(seat) and seat.arrival is :breaking { return :lost_to_breaking(seat.story) }
+  if crowded_out.has(story) { :over_topic_limit } else { :sorted }
+}
