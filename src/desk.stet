@@ -12,6 +12,10 @@ pub type Desk {
   pub readonly withdrawn: Set<Text> = Set(),
   pub readonly pins: Map<Slot, Text> = Map(),
 }
+  claim every _, story in @pins { not @withdrawn.has(story) }
+  claim every a, first in @pins {
+    every b, second in @pins { a == b or first != second }
+  }
 
 // An event that no newsdesk could have sent.
 pub table Mistake | message: Str {

@@ -2,7 +2,7 @@
 import ./desk { Desk }
 import ./events { Event, Minute }
 import ./layout { Slot, section_of, slot_name }
-import ./page { Arrival, Departure, Page, Placement, Seat }
+import ./page { Arrival, Departure, Page, Placement }
 import ./python { Basis, Filled, Homepage, Score }
 
 // One copy of the module, with its own memory of where stories have been.
@@ -60,7 +60,7 @@ table arrival(basis: Basis) -> Arrival {
 }
 
 fn checked_seats(filled: Filled, desk: Desk, now: Minute) -> Placement {
-  var placement = Placement {}
+  var placement = Placement.empty()
   for entry in filled.slots {
     slot = layout.slot_named(entry.slot)
       else fail WrongAnswer { at: now, problem: "there's no slot {entry.slot}" }
@@ -72,7 +72,7 @@ fn checked_seats(filled: Filled, desk: Desk, now: Minute) -> Placement {
       fail WrongAnswer { at: now, problem: "{entry.story} is on the page twice" }
     }
 
-    placement.seats[slot] = Seat { story: entry.story, arrival: arrival(entry.basis) }
+    placement.seat(slot, entry.story, arrival(entry.basis))
   }
 
   placement

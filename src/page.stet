@@ -8,6 +8,7 @@ pub type Arrival =
   | breaking
   | filled_gap
   | outscored(rival: Text)
+  | stayed  // It was there already, so this isn't the reason for any move.
   | sorted  // Only the old module sorts the page.
 
 // Why a story left a slot.
@@ -26,11 +27,21 @@ pub type Departure =
 pub data Seat { story: Text, arrival: Arrival }
 
 // What either side decides at a refresh. A reason is only read for a slot whose story has changed.
-pub data Placement { seats: Map<Slot, Seat> = Map(), departures: Map<Slot, Departure> = Map() }
+pub type Placement {
+  pub readonly seats: Map<Slot, Seat> = Map(),
+  pub departures: Map<Slot, Departure> = Map(),
+}
+  claim every a, first in @seats {
+    every b, second in @seats { a == b or first.story != second.story }
+  }
 
 pub data Occupant { story: Text, since: Minute }
 
 pub type Page { pub readonly occupants: Map<Slot, Occupant> = Map() }
+  // No story is in two slots, so none appears twice on any edition.
+  claim every a, first in @occupants {
+    every b, second in @occupants { a == b or first.story != second.story }
+  }
 
 pub data Left { slot: Slot, since: Minute, reason: Departure }
 pub data Came { slot: Slot, reason: Arrival }
@@ -42,26 +53,82 @@ pub fn Page.empty() -> Page { Page {} }
 
 pub fn Page.story_in(self, slot: Slot) -> Str? { (try @occupants.get(slot)).story }
 
+pub fn Placement.empty() -> Placement { Placement {} }
+
+// The placement that would leave a page as it is.
+pub fn Placement.keeping(page: Page) -> Placement {
+  claim every slot: Slot { result.story_in(slot) == page.story_in(slot) }
+
+  var seats = Map<Slot, Seat>()
+  for slot, occupant in page.occupants {
+    invariant every other: Slot {
+      seats.get(other)?.story
+        == if _rest.has(other) { none } else { page.occupants.get(other)?.story }
+    }
+
+    seats[slot] = Seat { story: occupant.story, arrival: :stayed }
+  }
+
+  Placement { seats }
+}
+
 pub fn Placement.story_in(self, slot: Slot) -> Str? { (try @seats.get(slot)).story }
 
 pub fn Placement.slot_of(self, story: Str) -> Slot? {
-  layout.slots.first_where(slot => @story_in(slot) == story)
+  claim every slot: Slot { (@story_in(slot) == story) == (result == slot) }
+
+  for slot, seat in @seats {
+    if seat.story == story { return slot }
+  }
+
+  none
+}
+
+pub fn Placement.seat(edit self, slot: Slot, story: Str, arrival: Arrival) {
+  proved require @slot_of(story) is none
+
+  @seats[slot] = Seat { story, arrival }
+}
+
+// Takes out whichever story is in the slot.
+pub fn Placement.vacate(edit self, slot: Slot, reason: Departure) {
+  if @seats.swap_remove(slot) is not none { @departures[slot] = reason }
 }
 
 // The page that a placement makes. A story's stay goes on for as long as it keeps its slot.
 pub fn Page.after(self, placement: Placement, now: Minute) -> Page {
+  claim every slot: Slot { result.story_in(slot) == placement.story_in(slot) }
+  claim every slot, occupant in result.occupants {
+    if @story_in(slot) == occupant.story {
+      @occupants.get(slot) == occupant
+    } else {
+      occupant.since == now
+    }
+  }
+
   var occupants = Map<Slot, Occupant>()
   for slot, seat in placement.seats {
-    since = if @occupants.get(slot) is some(occupant) and occupant.story == seat.story {
-      occupant.since
-    } else {
-      now
+    invariant every other: Slot {
+      occupants.has(other) == (placement.seats.has(other) and not _rest.has(other))
     }
 
-    occupants[slot] = Occupant { story: seat.story, since }
+    invariant every other, occupant in occupants {
+      placement.story_in(other) == occupant.story
+        and occupant.since == @stay_start(other, occupant.story, now)
+    }
+
+    occupants[slot] = Occupant { story: seat.story, since: @stay_start(slot, seat.story, now) }
   }
 
   Page { occupants }
+}
+
+fn Page.stay_start(self, slot: Slot, story: Str, now: Minute) -> Minute {
+  if @occupants.get(slot) is some(occupant) and occupant.story == story {
+    occupant.since
+  } else {
+    now
+  }
 }
 
 // Lists the arrivals from the top of the page down, and then the stories that went off it.

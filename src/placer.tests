@@ -1,0 +1,112 @@
+import ./layout { Section }
+import ./page { Departure }
+
+// A page whose scores are set by hand.
+type Rig {
+  desk: Desk = Desk.new(),
+  page: Page = Page.empty(),
+  scores: Map<Text, Score> = Map(),
+  departures: Map<Slot, Departure> = Map(),
+  now: Minute = 0,
+}
+
+fn Rig.tell(edit self, line: Str) {
+  timed = events.parse_line("00:00 {line}") else panic("the line has an event")
+  @desk.apply(@now, timed.event)
+}
+
+fn Rig.publish(edit self, story: Str, section_and_topic: Str, score: Score) {
+  @tell("publish {story} {section_and_topic} 3 Words")
+  @scores[story] = score
+}
+
+// Refreshes the page at that minute, and returns the UK slots.
+fn Rig.at(edit self, now: Minute) -> Text {
+  @now = now
+  placement = place(@page, @desk, @scores, now, Policy {})
+  @departures = placement.departures
+  @page = @page.after(placement, now)
+  @show(:uk)
+}
+
+fn Rig.show(self, section: Section) -> Text {
+  section.slots().map(slot => @page.story_in(slot) else "-").join(" ")
+}
+
+// The UK slots have a to f, with scores from 600 down to 100, and their stays end at minute 30.
+fn full_page() -> Rig {
+  var rig = Rig {}
+  for index, topic in ["politics", "business", "health", "world", "crime", "sport"] {
+    rig.publish("abcdef"[index..index + 1], "uk {topic}", u32(600 - index * 100))
+  }
+
+  _ = rig.at(0)
+  rig
+}
+
+test "an empty page is filled in order of score, each story in its own section" {
+  var rig = Rig {}
+  rig.publish("low", "uk sport", 0)
+  rig.publish("welsh", "wales sport", 900)
+  rig.publish("high", "uk world", 200)
+  rig.publish("tied", "uk crime", 200)
+  expect rig.at(0) == "high tied low - - -" and rig.show(:wales) == "welsh -"
+}
+
+test "a better story waits for a stay to end, and then replaces only the weakest" {
+  var rig = full_page()
+  rig.publish("new", "uk science", 550)
+  expect rig.at(29) == "a b c d e f"
+  expect rig.at(30) == "a b c d e new" and rig.departures.get(5) == :outscored_by("new")
+}
+
+test "a story has to win by more than the margin" {
+  var rig = full_page()
+  rig.publish("new", "uk science", 115)
+  expect rig.at(30) == "a b c d e f"
+  rig.scores["new"] = 116
+  expect rig.at(31) == "a b c d e new"
+}
+
+test "stories don't swap slots when their scores cross" {
+  var rig = full_page()
+  rig.scores["f"] = 550
+  expect rig.at(60) == "a b c d e f"
+}
+
+test "a withdrawn story leaves at once, even if it's pinned" {
+  var rig = full_page()
+  rig.publish("spare", "uk science", 1)
+  rig.tell("pin b uk-2")
+  expect rig.at(1) == "a b c d e f"
+  rig.tell("withdraw b")
+  expect rig.at(2) == "a spare c d e f" and rig.departures.get(1) == :withdrawn
+}
+
+test "a pin displaces one story, which may take the slot that was left" {
+  var rig = full_page()
+  rig.tell("pin e uk-2")
+  expect rig.at(1) == "a e c d b f"
+  expect rig.departures.get(1) == :lost_to_pin("e") and rig.departures.get(4) == :pinned_elsewhere
+}
+
+test "a pin holds against any score, and a story keeps its stay when it's unpinned" {
+  var rig = full_page()
+  rig.publish("appeal", "uk culture", 1)
+  rig.tell("pin appeal uk-6")
+  expect rig.at(100) == "a b c d e appeal"
+  rig.tell("unpin appeal")
+  expect rig.at(129) == "a b c d e appeal"
+  rig.tell("pin appeal uk-6")
+  expect rig.at(500) == "a b c d e appeal"
+  rig.tell("unpin appeal")
+  expect rig.at(501) == "a b c d e f"
+}
+
+test "a nation's story that's pinned to a UK slot leaves the nation's slot" {
+  var rig = full_page()
+  rig.publish("welsh", "wales weather", 50)
+  _ = rig.at(1)
+  rig.tell("pin welsh uk-6")
+  expect rig.at(2) == "a b c d e welsh" and rig.show(:wales) == "- -"
+}
