@@ -86,12 +86,19 @@ pub fn Placement.slot_of(self, story: Str) -> Slot? {
 
 pub fn Placement.seat(edit self, slot: Slot, story: Str, arrival: Arrival) {
   proved require @slot_of(story) is none
+  claim every other: Slot {
+    @story_in(other) == if other == slot { story } else { (old self).story_in(other) }
+  }
 
   @seats[slot] = Seat { story, arrival }
 }
 
 // Takes out whichever story is in the slot.
 pub fn Placement.vacate(edit self, slot: Slot, reason: Departure) {
+  claim every other: Slot {
+    @story_in(other) == if other == slot { none } else { (old self).story_in(other) }
+  }
+
   if @seats.swap_remove(slot) is not none { @departures[slot] = reason }
 }
 

@@ -22,6 +22,7 @@ pub fn place(
   claim draft.shows_nothing_withdrawn(refresh, result)
   claim draft.obeys_pins(refresh, result)
   claim draft.keeps_stays(refresh, result)
+  claim draft.shows_breaking_news(refresh, result)
 
   contest = Contest { scores, margin: policy.margin }
   var next = Draft.start(Refresh { before, desk, now, stay: policy.stay })

@@ -110,3 +110,64 @@ test "a nation's story that's pinned to a UK slot leaves the nation's slot" {
   rig.tell("pin welsh uk-6")
   expect rig.at(2) == "a b c d e welsh" and rig.show(:wales) == "- -"
 }
+
+fn Rig.break_news(edit self, now: Minute, story: Str, section_and_topic: Str) {
+  @now = now
+  @publish(story, section_and_topic, 1)
+  @tell("breaking {story}")
+}
+
+test "breaking news takes the lead during a stay, and pushes nothing down" {
+  var rig = full_page()
+  rig.break_news(1, "fire", "uk weather")
+  expect rig.at(1) == "fire b c d e f" and rig.departures.get(0) == :lost_to_breaking("fire")
+}
+
+test "breaking news holds its slot for an hour, whatever its score" {
+  var rig = full_page()
+  rig.break_news(1, "fire", "uk weather")
+  _ = rig.at(1)
+  expect rig.at(60) == "fire b c d e a"
+  expect not rig.at(61).contains("fire")
+}
+
+test "breaking news goes below pins and earlier breaking news, and stays there" {
+  var rig = full_page()
+  rig.tell("pin a uk-1")
+  rig.break_news(1, "fire", "uk weather")
+  _ = rig.at(1)
+  rig.break_news(2, "flood", "uk weather")
+  expect rig.at(2) == "a fire flood d e f"
+  rig.tell("unpin a")
+  expect rig.at(3) == "a fire flood d e f"
+}
+
+test "a story on the page rises when it breaks, unless it's pinned" {
+  var rig = full_page()
+  rig.now = 1
+  rig.tell("pin f uk-6")
+  rig.tell("breaking f")
+  rig.tell("breaking d")
+  expect rig.at(1) == "d b c a e f" and rig.departures.get(3) == :rose_as_breaking
+}
+
+test "breaking news that loses its slot to a pin takes the next" {
+  var rig = full_page()
+  rig.break_news(1, "fire", "uk weather")
+  _ = rig.at(1)
+  rig.tell("pin a uk-1")
+  expect rig.at(2) == "a fire c d e f"
+}
+
+test "a nation's breaking news takes that nation's slots, and waits if they're all reserved" {
+  var rig = full_page()
+  for minute, story in ["one", "two", "three", "four"] {
+    rig.break_news(minute, story, "ni weather")
+    expect rig.at(minute) == "a b c d e f"
+  }
+
+  expect rig.show(:ni) == "one two"
+  rig.tell("withdraw one")
+  _ = rig.at(5)
+  expect rig.show(:ni) == "four two"
+}
