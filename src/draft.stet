@@ -189,6 +189,12 @@ pub fn Draft.is_waiting(self, story: Str) -> Bool {
   @refresh.desk.is_live(story) and @placement.slot_of(story) is none
 }
 
+pub fn Draft.release(edit self, slot: Slot, reason: Departure) {
+  proved require @is_open(slot)
+
+  @placement.vacate(slot, reason)
+}
+
 // Gives a slot to a story for its score.
 pub fn Draft.award(edit self, slot: Slot, story: Str) {
   proved require @is_open(slot) and @is_waiting(story)

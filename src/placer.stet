@@ -2,7 +2,7 @@
 import ./desk { Desk }
 import ./draft { Draft, Refresh, Stay }
 import ./events { Minute }
-import ./layout { Slot }
+import ./layout { Slot, lead, section_of }
 import ./page { Page, Placement }
 import ./python { Score }
 
@@ -26,7 +26,11 @@ pub fn place(
 
   contest = Contest { scores, margin: policy.margin }
   var next = Draft.start(Refresh { before, desk, now, stay: policy.stay })
-  for story in contest.ranked(desk) { offer_a_slot(edit next, contest, story) }
+  ranked = contest.ranked(desk)
+  for slot in layout.slots { drop_if_in_wrong_section(edit next, slot) }
+  for story in reverse ranked { drop_if_surplus(edit next, contest, story) }
+  choose_lead(edit next, contest, ranked)
+  for story in ranked { offer_a_slot(edit next, contest, story) }
   next.placement
 }
 
@@ -53,11 +57,73 @@ fn Contest.cost(self, placement: Placement, slot: Slot) -> (Int, Int) {
   if placement.story_in(slot) is some(story) { (@score(story), -slot) } else { (-1, slot) }
 }
 
+// The other slots of this one's section that have the story's topic in them.
+fn topic_slots(next: Draft, story: Str, slot: Slot) -> List<Slot> {
+  desk = next.refresh.desk
+  section_of(slot)
+    .slots()
+    .filter(
+      other => other != slot
+        and next.placement.story_in(other) is some(holder)
+        and desk.story(holder).topic == desk.story(story).topic
+    )
+}
+
+// Whether a waiting story could take this slot without its topic being over the limit.
+fn fits_topic_limit(next: Draft, story: Str, slot: Slot) -> Bool {
+  topic_slots(next, story, slot).size < section_of(slot).topic_limit
+}
+
+// Whether pins, breaking news and stories that score as well use up the topic's limit. A weaker
+// story doesn't count, even during its stay, or the lead might go to make room for it.
+fn is_surplus(next: Draft, contest: Contest, story: Str, slot: Slot) -> Bool {
+  ahead = topic_slots(next, story, slot).count(
+    other => next.refresh.is_reserved(next.placement, other)
+      or (next.placement.story_in(other) is some(holder)
+        and contest.score(holder) >= contest.score(story))
+  )
+  ahead >= section_of(slot).topic_limit
+}
+
+// Pins and breaking news can put a topic over its limit. That's put right as stays end.
+fn drop_if_surplus(edit next: Draft, contest: Contest, story: Str) {
+  slot = next.placement.slot_of(story) else return
+  if next.is_open(slot) and is_surplus(next, contest, story, slot) {
+    next.release(slot, :over_topic_limit)
+  }
+}
+
+// A nation's story has a UK slot only for as long as its pin and its stay last.
+fn drop_if_in_wrong_section(edit next: Draft, slot: Slot) {
+  story = next.placement.story_in(slot) else return
+  if next.is_open(slot) and section_of(slot) != next.refresh.desk.story(story).section {
+    next.release(slot, :pin_ended)
+  }
+}
+
+fn could_lead(next: Draft, story: Str) -> Bool {
+  if next.refresh.desk.story(story).section != :uk { return false }
+  match next.placement.slot_of(story) {
+    some(slot) => next.is_open(slot)
+    none => next.is_waiting(story) and fits_topic_limit(next, story, lead)
+  }
+}
+
+// The lead is the one slot that a story may move to for its score. The rest are never reordered.
+fn choose_lead(edit next: Draft, contest: Contest, ranked: [Text]) {
+  if not next.is_open(lead) { return }
+  best = ranked.first_where(story => could_lead(next, story)) else return
+  if not contest.beats(best, next.placement.story_in(lead)) { return }
+  if next.placement.slot_of(best) is some(slot) { next.release(slot, :rose_to_lead) }
+  next.award(lead, best)
+}
+
 // A waiting story takes the weakest slot that it may have, so that no other story has to move.
 fn offer_a_slot(edit next: Draft, contest: Contest, story: Str) {
   if not next.is_waiting(story) { return }
   section = next.refresh.desk.story(story).section
-  choices = section.slots().filter(slot => next.is_open(slot))
+  choices =
+    section.slots().filter(slot => next.is_open(slot) and fits_topic_limit(next, story, slot))
   weakest = choices.min_by(slot => contest.cost(next.placement, slot)) else return
   if contest.beats(story, next.placement.story_in(weakest)) { next.award(weakest, story) }
 }

@@ -171,3 +171,73 @@ test "a nation's breaking news takes that nation's slots, and waits if they're a
   _ = rig.at(5)
   expect rig.show(:ni) == "four two"
 }
+
+test "a story whose topic is at its limit can only replace one of that topic" {
+  var rig = full_page()
+  rig.publish("vote", "uk politics", 300)
+  expect rig.at(30) == "a b c d e vote"
+  rig.publish("poll", "uk politics", 400)
+  expect rig.at(59) == "a b c d e vote"
+  expect rig.at(60) == "a b c d e poll"
+}
+
+test "a slot is left empty if only a topic at its limit could fill it" {
+  var rig = Rig {}
+  rig.publish("rugby", "wales sport", 300)
+  rig.publish("darts", "wales sport", 200)
+  _ = rig.at(0)
+  expect rig.show(:wales) == "rugby -"
+}
+
+test "when pins put a topic over its limit, the weakest goes as its stay ends" {
+  var rig = full_page()
+  rig.publish("vote", "uk politics", 300)
+  _ = rig.at(30)
+  rig.publish("poll", "uk politics", 1)
+  rig.tell("pin poll uk-5")
+  expect rig.at(31) == "a b c d poll vote"
+  expect rig.at(60) == "a b c d poll e" and rig.departures.get(5) == :over_topic_limit
+}
+
+test "an unpinned story finishes its stay in a UK slot before it goes back to its nation" {
+  var rig = full_page()
+  rig.publish("welsh", "wales weather", 900)
+  rig.tell("pin welsh uk-6")
+  _ = rig.at(1)
+  rig.tell("unpin welsh")
+  expect rig.at(30) == "a b c d e welsh" and rig.show(:wales) == "- -"
+  expect rig.at(31) == "a b c d e f" and rig.show(:wales) == "welsh -"
+  expect rig.departures.get(5) == :pin_ended
+}
+
+test "the best story rises to the lead, and nothing between them moves" {
+  var rig = full_page()
+  rig.scores["e"] = 690
+  expect rig.at(30) == "a b c d e f"
+  rig.scores["e"] = 691
+  expect rig.at(31) == "e b c d a f"
+  expect rig.departures.get(4) == :rose_to_lead and rig.departures.get(0) == :outscored_by("e")
+}
+
+test "a story finishes its stay before it rises to the lead" {
+  var rig = full_page()
+  rig.publish("new", "uk science", 200)
+  _ = rig.at(30)
+  rig.scores["new"] = 900
+  expect rig.at(59) == "a b c d e new"
+  expect rig.at(60) == "new b c d e a"
+}
+
+test "a new story can go straight to the lead, but not a nation's" {
+  var rig = full_page()
+  rig.publish("welsh", "wales science", 2000)
+  rig.publish("new", "uk science", 900)
+  expect rig.at(30) == "new b c d e a"
+}
+
+test "a withdrawn lead is replaced by the best story that's free to move" {
+  var rig = full_page()
+  rig.publish("spare", "uk science", 1)
+  rig.tell("withdraw a")
+  expect rig.at(30) == "b spare c d e f"
+}
