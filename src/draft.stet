@@ -1,12 +1,12 @@
 // The next page while it's being made up. A Draft keeps the editors' rules whatever is done to it,
 // so the choice of stories in placer.stet can be changed without putting them at risk.
 import ./desk { Desk }
-import ./events { Minute }
+import ./events { Minute, day_minutes }
 import ./layout { Section, Slot, section_of }
 import ./page { Arrival, Departure, Page, Placement }
 
 // A minimum stay, in minutes.
-pub type Stay = Int where 1 <= it <= 24 * 60
+pub type Stay = Int where 1 <= it <= day_minutes
 
 // The facts that a refresh starts from.
 pub data Refresh { before: read Page, desk: read Desk, now: Minute, stay: Stay }

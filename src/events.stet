@@ -1,8 +1,10 @@
 // What can happen in a news day, and how one line of a day's file says it.
 import ./layout { Section, Slot }
 
+pub const day_minutes = 24 * 60
+
 // Minutes since midnight.
-pub type Minute = Int where 0 <= it < 24 * 60
+pub type Minute = Int where 0 <= it < day_minutes
 
 pub type Topic = politics | business | health | world | weather | crime | science | culture | sport
 
