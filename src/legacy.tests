@@ -1,4 +1,3 @@
-import ./day { Day }
 import ./python { FilledSlot, Python }
 
 type Rig { legacy: Legacy, desk: Desk = Desk.new(), page: Page = Page.empty() }

@@ -1,6 +1,9 @@
 fn placing(stories: [(Slot, Str)]) -> Placement {
   var placement = Placement {}
-  for (slot, story) in stories { placement.seats[slot] = Seat { story, arrival: :filled_gap } }
+  for (slot, story) in stories {
+    if placement.slot_of(story) is none { placement.seat(slot, story, :filled_gap) }
+  }
+
   placement
 }
 

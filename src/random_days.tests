@@ -1,0 +1,248 @@
+// Replays generated days through the real Python module and the new placer, and checks each page
+// against NOTES.md's rules. It keeps its own record of the desk and of stays, and it knows the
+// layout only by the slots' names.
+import random
+import ./day { Day }
+import ./events { Event, Minute, Story, Topic }
+import ./layout { Section, Slot, slot_name }
+import ./placer { Policy }
+import ./replay { Frame, Outcome, Replay }
+
+// A busy evening, with few topics and nations so that stories compete.
+pub fn random_day(seed: u64) -> Text {
+  var rng = random.new(seed), text = "", sections = List<Str>(), minute = 19 * 60
+  pace = rng.between(2, 9)
+  while minute < 24 * 60 {
+    story = rng.below(max(sections.size, 1))
+    kind = if sections.is_empty() { 0 } else { rng.below(14) }
+    line = match kind {
+      0..=4 => {
+        section = ["uk", "uk", "uk", "wales", "ni"][rng.below(5)]
+        topic = ["sport", "world", "crime", "weather"][rng.below(4)]
+        sections.push(section)
+        "publish s{sections.size - 1} {section} {topic} {rng.between(1, 5)} Words"
+      }
+      5..=7 => "readers s{story} {rng.below(1 << rng.below(24))}"
+      8 => "breaking s{story}"
+      9 => "pin s{story} uk-{rng.between(1, 6)}"
+      10 => "pin s{story} {sections[story]}-{rng.between(1, 2)}"
+      11..=12 => "unpin s{story}"
+      else => "withdraw s{story}"
+    }
+
+    text.add("{events.clock(minute)} {line}\n")
+    minute += rng.below(pace)
+  }
+
+  text
+}
+
+type Record {
+  stories: Map<Text, Story> = Map(),
+  withdrawn: Set<Text> = Set(),
+  pinned_to: Map<Text, Slot> = Map(),
+  broke_at: Map<Text, Int> = Map(),
+  now: Int = 0,
+}
+
+fn Record.note(edit self, event: Event) {
+  match event {
+    :publish(story) => @stories[story.name] = story
+    :readers(_, _) => {}
+    :breaking(story) => @broke_at[story] = @now
+    :pin(story, slot) => if not @withdrawn.has(story) {
+      @pinned_to.retain((_, other) => other != slot)
+      @pinned_to[story] = slot
+    }
+    :unpin(story) => _ = @pinned_to.swap_remove(story)
+    :withdraw(story) => {
+      _ = @withdrawn.add(story)
+      _ = @pinned_to.swap_remove(story)
+    }
+  }
+}
+
+fn Record.is_breaking(self, story: Str) -> Bool {
+  @broke_at.get(story) is some(at) and @now - at < 60
+}
+
+fn Record.is_forced(self, story: Str) -> Bool { @pinned_to.has(story) or @is_breaking(story) }
+
+fn Record.section(self, story: Str) -> Str {
+  (@stories.get(story) else panic("published")).section.name
+}
+
+fn Record.topic(self, story: Str) -> Topic { (@stories.get(story) else panic("published")).topic }
+
+// Each slot's story, and when it came there.
+type Showing = Map<Slot, (Text, Int)>
+
+fn story_in(shown: Showing, slot: Slot) -> Str? { (try shown.get(slot)).0 }
+
+fn slot_of(shown: Showing, story: Str) -> Slot? {
+  layout.slots.first_where(slot => story_in(shown, slot) == story)
+}
+
+fn slots_in(section: Str) -> List<Slot> {
+  layout.slots.filter(slot => slot_name(slot).starts_with("{section}-"))
+}
+
+fn section_name(slot: Slot) -> Text { slot_name(slot).cut('-').0 }
+
+fn topic_limit(slot: Slot) -> Int {
+  if section_name(slot) == "uk" { 2 } else { 1 }
+}
+
+// How many of the section's other slots have the story's topic.
+fn others_on_topic(record: Record, shown: Showing, story: Str, slot: Slot) -> Int {
+  slots_in(section_name(slot)).count(
+    other => other != slot
+      and story_in(shown, other) is some(holder)
+      and record.topic(holder) == record.topic(story)
+  )
+}
+
+fn shown_after(before: Showing, outcome: Outcome, now: Minute) -> Showing {
+  var shown = Showing()
+  for slot, occupant in outcome.page.occupants {
+    since = if before.get(slot) is some((story, at)) and story == occupant.story { at } else { now }
+    shown[slot] = (occupant.story, since)
+  }
+
+  shown
+}
+
+// The rules that both sides keep.
+fn check_page(record: Record, shown: Showing) {
+  for slot, (story, _) in shown {
+    expect slot_of(shown, story) == slot
+    expect not record.withdrawn.has(story)
+    expect section_name(slot) == "uk" or section_name(slot) == record.section(story)
+  }
+
+  for story, slot in record.pinned_to { expect story_in(shown, slot) == story }
+  for story, _ in record.stories {
+    if record.withdrawn.has(story) or slot_of(shown, story) is not none { continue }
+    for slot in slots_in(record.section(story)) {
+      holder = story_in(shown, slot)
+      if record.is_breaking(story) { expect holder is some(other) and record.is_forced(other) }
+      if holder is none {
+        expect others_on_topic(record, shown, story, slot) >= topic_limit(slot)
+      }
+    }
+  }
+}
+
+fn check_stays_and_topics(record: Record, before: Showing, shown: Showing, policy: Policy) {
+  for slot, (story, since) in before {
+    if story_in(shown, slot) == story or record.now - since >= policy.stay { continue }
+    is_taken = story_in(shown, slot) is some(rival) and record.is_forced(rival)
+    has_risen =
+      record.broke_at.get(story) == record.now and slot_of(shown, story) is some(to) and to < slot
+    expect record.withdrawn.has(story) or record.pinned_to.has(story) or is_taken or has_risen
+  }
+
+  for slot, (story, _) in shown {
+    if slot_of(before, story) is none and not record.is_forced(story) {
+      expect others_on_topic(record, shown, story, slot) < topic_limit(slot)
+      expect section_name(slot) == record.section(story)
+    }
+  }
+}
+
+// No waiting story beats, by the margin, one whose slot it could have had.
+fn check_freshness(record: Record, shown: Showing, outcome: Outcome, policy: Policy) {
+  for story, score in outcome.scores {
+    if slot_of(shown, story) is not none { continue }
+    for slot in slots_in(record.section(story)) {
+      (holder, since) = shown.get(slot) else continue
+      if record.now - since < policy.stay or record.is_forced(holder) { continue }
+      if others_on_topic(record, shown, story, slot) >= topic_limit(slot) { continue }
+      expect Int(score) * 100 <= score_of(outcome, holder) * (100 + Int(policy.margin))
+    }
+  }
+}
+
+fn score_of(outcome: Outcome, story: Str) -> Int {
+  outcome.scores.get(story) else panic("it's live")
+}
+
+// The moves turn the page before into this one, and each reason is true.
+fn check_moves(record: Record, before: Showing, shown: Showing, outcome: Outcome) {
+  for story, _ in record.stories {
+    (from, to) = (slot_of(before, story), slot_of(shown, story))
+    listed = outcome.moves
+      .filter(move => move.story == story)
+      .map(move => (move.left?.slot, move.came?.slot))
+    expect if from == to { listed.is_empty() } else { listed == [(from, to)] }
+  }
+
+  for move in outcome.moves {
+    story = move.story
+    if move.came is some(came) {
+      expect match came.reason {
+        :pinned => record.pinned_to.get(story) == came.slot
+        :breaking => record.is_breaking(story)
+        :filled_gap => story_in(before, came.slot) is none
+          or outcome.moves.any(
+            other => other.left is some(left)
+              and left.slot == came.slot
+              and left.reason is not :outscored_by(_)
+          )
+        :outscored(rival) => story_in(before, came.slot) == rival
+          and score_of(outcome, story) > score_of(outcome, rival)
+        :sorted => not record.is_forced(story)
+        :stayed => false
+      }
+    }
+
+    left = move.left else continue
+    successor = story_in(shown, left.slot)
+    expect match left.reason {
+      :withdrawn => record.withdrawn.has(story)
+      :pinned_elsewhere => record.pinned_to.get(story) is some(to) and move.came?.slot == to
+      :lost_to_pin(rival) => successor == rival and record.pinned_to.has(rival)
+      :lost_to_breaking(rival) => successor == rival and record.is_breaking(rival)
+      :rose_as_breaking =>
+        record.is_breaking(story) and move.came is some(came) and came.slot < left.slot
+      :rose_to_lead => move.came?.slot == 0
+      :outscored_by(rival) =>
+        successor == rival and score_of(outcome, rival) > score_of(outcome, story)
+      :over_topic_limit => slots_in(section_name(left.slot)).count(
+        slot => [story_in(before, slot), story_in(shown, slot)].any(
+          seen => seen is some(other)
+            and other != story
+            and record.topic(other) == record.topic(story)
+        )
+      ) >= topic_limit(left.slot)
+      :pin_ended =>
+        not record.pinned_to.has(story) and section_name(left.slot) != record.section(story)
+      :sorted => not record.withdrawn.has(story) and not record.pinned_to.has(story)
+    }
+  }
+}
+
+pub fn check_day(text: Str, policy: Policy) {
+  var record = Record {}, old_page = Showing(), new_page = Showing(), replay = Replay.new(policy)
+  replay.run(Day.parse(text), frame => {
+    record.now = frame.at
+    for event in frame.events { record.note(event) }
+
+    old_next = shown_after(old_page, frame.old_side, frame.at)
+    check_page(record, old_next)
+    check_moves(record, old_page, old_next, frame.old_side)
+    old_page = old_next
+
+    new_next = shown_after(new_page, frame.new_side, frame.at)
+    check_page(record, new_next)
+    check_moves(record, new_page, new_next, frame.new_side)
+    check_stays_and_topics(record, new_page, new_next, policy)
+    check_freshness(record, new_next, frame.new_side, policy)
+    new_page = new_next
+  })
+}
+
+test "every page of a random day keeps the rules" (seed: u64, stay: u8, margin: u8) {
+  set_time_limit(120s)
+  check_day(random_day(seed), Policy { stay: 1 + Int(stay) % 45, margin: margin % 40 })
+}
