@@ -9,7 +9,10 @@ import ./python { Score }
 // How far a story has to outscore another to take its slot, as a percentage.
 pub type Margin = u16
 
-pub data Policy { stay: Stay = 30, margin: Margin = 15 }
+pub const default_stay: Stay = 30
+pub const default_margin: Margin = 15
+
+pub data Policy { stay: Stay = default_stay, margin: Margin = default_margin }
 
 pub fn place(
   before: Page,

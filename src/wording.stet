@@ -10,7 +10,10 @@ pub fn minutes(count: Int) -> Text { "{count} min" }
 
 pub fn event(happened: Event) -> Text {
   match happened {
-    :publish(story) => "{story.name} is published ({story.section.name}, {story.topic.name}): {printf.replace_control_chars(story.headline)}"
+    :publish(story) => {
+      headline = printf.replace_control_chars(story.headline)
+      "{story.name} is published ({story.section.name}, {story.topic.name}): {headline}"
+    }
     :readers(story, count) => "{story} has {Int(count).with_noun("reader", "readers")}"
     :breaking(story) => "{story} is breaking news"
     :pin(story, slot) => "{story} is pinned to {slot_name(slot)}"
