@@ -1,4 +1,4 @@
-// shadow DAY
+// shadow [DAY]
 //
 // Replays a news day through the old homepage module and the new placement, and compares them.
 import cli
@@ -17,7 +17,7 @@ import ./report { Report }
 // Replays a news day through the old homepage placement and the new one, and shows each page that
 // differs, with the reason for every move.
 data Options {
-  day: cli.File,                     // the day's events
+  day: cli.File?,                    // the day's events, in place of the invented day
   edition: Edition?,                 // show only this edition
   summary: Bool,                     // show only the day's totals
   stay: Stay = placer.default_stay,  // the minimum stay in a slot
@@ -31,8 +31,15 @@ Options is cli.Cli {
 
 data Failure { exit_code: u8, message: Text }
 
-fn read_day(file: cli.File) -> Day {
-  text = io.read_text(file.path()) catch e { fail Failure { exit_code: 2, message: "{e}" } }
+const invented_day: Str = embed "../days/storm-day.txt"
+
+fn day_text(file: cli.File?) -> Text {
+  named = file else return invented_day
+  io.read_text(named.path()) catch e { fail Failure { exit_code: 2, message: "{e}" } }
+}
+
+fn read_day(file: cli.File?) -> Day {
+  text = day_text(file)
   Day.parse(text) catch e {
     fail Failure { exit_code: 2, message: "line {e.number}: {e.message}" }
   }

@@ -32,6 +32,12 @@ fn has_printed(expected: [Str]) -> Bool {
 
 test "a short day's whole report" { expect shadow("short") == 0 and Stdout.out == short_report }
 
+test "the invented day is replayed if no other is named" {
+  expect shadow("") == 0
+  expect has_printed(["Moves 470 167", "Needless moves 329 7", "stays cut short 187 0"])
+  expect has_printed(["new: fraud-trial uk-2 -> off withdrawn"])
+}
+
 test "--summary shows only the totals" {
   expect shadow("short --summary") == 0
   expect Stdout.out.starts_with("The day") and short_report.ends_with(Stdout.out)

@@ -246,3 +246,9 @@ test "every page of a random day keeps the rules" (seed: u64, stay: u8, margin: 
   set_time_limit(120s)
   check_day(random_day(seed), Policy { stay: 1 + Int(stay) % 45, margin: margin % 40 })
 }
+
+const invented_day: Str = embed "../days/storm-day.txt"
+
+test "every page of the invented day keeps the rules" {
+  check_day(invented_day, each(Policy {}, Policy { stay: 1, margin: 0 }, Policy { stay: 1440 }))
+}
