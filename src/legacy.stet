@@ -3,7 +3,7 @@ import ./desk { Desk }
 import ./events { Event, Minute }
 import ./layout { Slot, section_of, slot_name }
 import ./page { Arrival, Departure, Page, Placement }
-import ./python { Basis, Filled, Homepage, Score }
+import ./python { Basis, Filled, Homepage, Score, Spell }
 
 // One copy of the module, with its own memory of where stories have been.
 pub type Legacy { homepage: Homepage }
@@ -39,6 +39,8 @@ pub fn Legacy.remember(edit self, page: Page, now: Minute) {
   showing = Map.of_pairs(page.occupants.map((slot, occupant) => (slot_name(slot), occupant.story)))
   @homepage.remember(now, showing)
 }
+
+pub fn Legacy.history(self, story: Str) -> List<Spell> { @homepage.history(story) }
 
 // The old placement.
 pub fn Legacy.place(self, before: Page, desk: Desk, now: Minute) -> Placement {

@@ -20,13 +20,20 @@ data Options {
   day: cli.File?,                    // the day's events, in place of the invented day
   edition: Edition?,                 // show only this edition
   summary: Bool,                     // show only the day's totals
+  story: Text?,                      // show only where this story has been, and for how long
   stay: Stay = placer.default_stay,  // the minimum stay in a slot
   // how far a story has to outscore another to take its slot
   margin: Margin = placer.default_margin,
 }
+  where story is none or (edition is none and not summary),
+    "--story can't go with --edition or --summary"
 
 Options is cli.Cli {
-  day as "DAY", edition as "--edition", stay as "--stay MINUTES", margin as "--margin PERCENT"
+  day as "DAY",
+  edition as "--edition",
+  story as "--story NAME",
+  stay as "--stay MINUTES",
+  margin as "--margin PERCENT"
 }
 
 data Failure { exit_code: u8, message: Text }
@@ -50,19 +57,27 @@ fn compare(news_day: Day, options: Options) -> Text {
   editions = Edition.all.filter(edition => options.edition is none or options.edition == edition)
   var comparison = Report.new(policy, editions), both_sides = Replay.new(policy)
   both_sides.run(news_day, frame => comparison.add(frame))
+  if options.story is some(story) {
+    trail = both_sides.trail(story)
+      else fail Failure { exit_code: 2, message: "the day has no story named {story}" }
+    return report.trail_table(trail)
+  }
+
   if options.summary { comparison.summary() } else { comparison.timeline + comparison.summary() }
+}
+
+fn python_failure(problem: Str) -> Failure {
+  Failure { exit_code: 1, message: "the Python module went wrong: {problem}" }
 }
 
 fn run(options: Options) {
   news_day = read_day(options.day)
   output = compare(news_day, options) catch e {
-    message = match e {
-      glue.LibraryError(error) => "the Python module failed: {error.message}"
-      legacy.WrongAnswer(wrong) =>
-        "the Python module went wrong at {events.clock(wrong.at)}: {wrong.problem}"
+    fail match e {
+      Failure(failure) => failure
+      glue.LibraryError(error) => python_failure(error.message)
+      legacy.WrongAnswer(wrong) => python_failure("at {events.clock(wrong.at)}, {wrong.problem}")
     }
-
-    fail Failure { exit_code: 1, message }
   }
 
   io.with_stdout(add => add(output)) catch e {

@@ -61,6 +61,23 @@ test "--stay and --margin reach the placer" {
   expect shadow("rivals {options}") == 0 and has_printed(["Moves {moves}"])
 }
 
+test "--story shows where a story has been, and for how long" {
+  expect shadow("short --story cup") == 0
+  expect Stdout.out.lines() == [
+    "old:  uk-2  from 23:00   5 min",
+    "old:  uk-3  from 23:05   7 min",
+    "old:  uk-4  from 23:12   8 min",
+    "old:  uk-3  from 23:20  40 min",
+    "new:  uk-2  from 23:00  12 min",
+    "new:  uk-4  from 23:12  48 min",
+  ]
+}
+
+test "--story says if a side never showed the story" {
+  expect shadow("rivals --story b") == 0
+  expect has_printed(["old: ni-1 from 23:45 15 min", "new: never shown"])
+}
+
 test "an empty day has totals of nothing" {
   expect shadow("empty") == 0 and has_printed(["Moves 0 0", "Average age on show - -"])
 }
@@ -73,6 +90,8 @@ test "a bad day or option exits with 2, and prints no report" {
     ("short --stay 0", "--stay"),
     ("short --margin -1", "--margin"),
     ("short --edition france", "--edition"),
+    ("short --story nope", "no story named nope"),
+    ("short --story cup --summary", "--story can't go with"),
   )
   expect shadow(arguments) == 2 and Stdout.out == ""
   expect Log.lines.any(line => line.contains(message))
@@ -81,5 +100,5 @@ test "a bad day or option exits with 2, and prints no report" {
 test "a wrong answer from Python exits with 1, and prints no report" {
   Python.scores.answer_next(Map())
   expect shadow("short") == 1 and Stdout.out == ""
-  expect Log.lines == ["shadow: the Python module went wrong at 23:00: budget has no score"]
+  expect Log.lines == ["shadow: the Python module went wrong: at 23:00, budget has no score"]
 }

@@ -1,6 +1,6 @@
 """The Python side of python.stet. It only converts values for the old module."""
 import homepage
-from stet import Basis, Filled, FilledSlot
+from stet import Basis, Filled, FilledSlot, Spell
 
 
 class Homepage:
@@ -39,3 +39,6 @@ class Homepage:
 
     def remember(self, now, showing):
         self.page.remember(now, showing)
+
+    def history(self, story):
+        return [Spell(spell.slot, spell.start, spell.end) for spell in self.page.history(story)]

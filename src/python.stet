@@ -10,6 +10,9 @@ pub data FilledSlot { slot: Text, story: Text, basis: Basis }
 // `crowded_out` has the stories that were passed over because of their topic.
 pub data Filled { slots: List<FilledSlot>, crowded_out: List<Text> }
 
+// A story's time in one slot. `end` is none if it's still there.
+pub data Spell { slot: Text, start: Minute, end: Minute? }
+
 pub foreign type Homepage
 
 pub port Python {
@@ -23,4 +26,5 @@ pub port Python {
   Homepage.scores(self, now: Minute) readonly -> Map<Text, Score> fails LibraryError
   Homepage.fill(self, now: Minute) readonly -> Filled fails LibraryError
   Homepage.remember(edit self, now: Minute, showing: Map<Text, Text>) fails LibraryError
+  Homepage.history(self, story: Str) readonly -> List<Spell> fails LibraryError
 }

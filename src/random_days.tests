@@ -6,6 +6,7 @@ import ./day { Day }
 import ./events { Event, Minute, Story, Topic }
 import ./layout { Section, Slot, slot_name }
 import ./placer { Policy }
+import ./python { Spell }
 import ./replay { Frame, Outcome, Replay }
 
 // A busy evening, with few topics and nations so that stories compete.
@@ -240,6 +241,12 @@ pub fn check_day(text: Str, policy: Policy) {
     check_freshness(record, new_next, frame.new_side, policy)
     new_page = new_next
   })
+
+  // The Python module's memory agrees about the stays that were running at midnight.
+  for slot, (story, start) in new_page {
+    expect (replay.trail(story) else panic("it's published")).new_side.last()
+      == Spell { slot: slot_name(slot), start, end: none }
+  }
 }
 
 test "every page of a random day keeps the rules" (seed: u64, stay: u8, margin: u8) {

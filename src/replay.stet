@@ -6,7 +6,7 @@ import ./layout { Edition }
 import ./legacy { Legacy }
 import ./page { Move, Page, Placement }
 import ./placer { Policy }
-import ./python { Score }
+import ./python { Score, Spell }
 
 // The page is refreshed this often, and also in each minute that has an event.
 const refresh_minutes = 10
@@ -80,6 +80,15 @@ pub fn Replay.run<E>(edit self, day: Day, visit: fn(Frame) fails E) {
       new_side: @new_side.latest,
     })
   }
+}
+
+// Where a story has been on each side, as the Python module remembers it.
+pub data Trail { old_side: List<Spell>, new_side: List<Spell> }
+
+// It's none if no such story has been published.
+pub fn Replay.trail(self, story: Str) -> Trail? {
+  if not @desk.stories.has(story) { return none }
+  Trail { old_side: @old_side.legacy.history(story), new_side: @new_side.legacy.history(story) }
 }
 
 fn Replay.refresh(edit self, now: Minute, news: [Event]) {

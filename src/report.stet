@@ -1,11 +1,11 @@
 // Writes up a replay: each refresh at which something happened, and then the day's totals.
 import unicode
-import ./events { Minute, clock }
+import ./events { Minute, clock, day_minutes }
 import ./layout { Edition, Slot, slot_name }
 import ./movement { Judge, Totals }
 import ./page { Move }
 import ./placer { Policy }
-import ./replay { Frame, Outcome }
+import ./replay { Frame, Outcome, Trail }
 import ./wording
 
 type SideReport { label: Text, judge: Judge, totals: Totals = Totals {} }
@@ -156,4 +156,18 @@ pub fn Report.summary(self) -> Text {
     [sides, editions].map(rows => indented(unicode.format_table(rows, [:left, :right, :right])))
   stay = wording.minutes(@policy.stay)
   "The day, with a minimum stay of {stay} and a margin of {@policy.margin}%\n\n" + tables.join("\n")
+}
+
+// A line for each slot that a story has had, on each side.
+pub fn trail_table(trail: Trail) -> Text {
+  var rows = List<List<Text>>()
+  for (label, spells) in [("old:", trail.old_side[..]), ("new:", trail.new_side[..])] {
+    if spells.is_empty() { rows.push([label, "never shown"]) }
+    for spell in spells {
+      length = wording.minutes((spell.end else day_minutes) - spell.start)
+      rows.push([label, spell.slot, "from {clock(spell.start)}", length])
+    }
+  }
+
+  unicode.format_table(rows, [:left, :left, :left, :right])
 }
