@@ -223,7 +223,7 @@ fn check_moves(record: Record, before: Showing, shown: Showing, outcome: Outcome
   }
 }
 
-pub fn check_day(text: Str, policy: Policy) {
+fn check_day(text: Str, policy: Policy) {
   var record = Record {}, old_page = Showing(), new_page = Showing(), replay = Replay.new(policy)
   replay.run(Day.parse(text), frame => {
     record.now = frame.at
