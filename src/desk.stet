@@ -32,9 +32,16 @@ pub fn Desk.story(self, name: Str) -> read Story {
 
 pub fn Desk.is_live(self, name: Str) -> Bool { @stories.has(name) and not @withdrawn.has(name) }
 
-pub fn Desk.is_pinned(self, name: Str) -> Bool { @pins.any((_, pinned) => pinned == name) }
+pub fn Desk.is_pinned(self, name: Str) -> Bool {
+  claim result == any slot: Slot { @pins.get(slot) == name }
+
+  @pins.any((_, pinned) => pinned == name)
+}
 
 pub fn Desk.is_breaking(self, name: Str, now: Minute) -> Bool {
+  // News is breaking for an hour.
+  claim result == any story, start in @broke_at { story == name and now - start < 60 }
+
   @broke_at.get(name) is some(start) and now < start + breaking_minutes
 }
 
@@ -57,6 +64,21 @@ pub fn Desk.ignores(self, event: Event) -> Bool { @withdrawn.has(event.story_nam
 
 pub fn Desk.apply(edit self, now: Minute, event: Event) {
   require @mistake_in(event) is none
+
+  // A story is withdrawn from the moment that it's asked for, and for good.
+  claim every name: Text {
+    @withdrawn.has(name) == ((old @withdrawn).has(name) or event == :withdraw(name))
+  }
+
+  // A pin takes effect unless its story is withdrawn, and nothing else makes one.
+  claim if event is :pin(name, slot) and not @withdrawn.has(name) { @pins.get(slot) == name }
+  claim every slot, name in @pins { (old @pins).get(slot) == name or event == :pin(name, slot) }
+
+  // The same goes for breaking news.
+  claim if event is :breaking(name) and not @withdrawn.has(name) { @broke_at.get(name) == now }
+  claim every name, at in @broke_at {
+    (old @broke_at).get(name) == at or (event == :breaking(name) and at == now)
+  }
 
   if @ignores(event) { return }
   match event {

@@ -14,6 +14,7 @@ pub const default_margin: Margin = 15
 
 pub data Policy { stay: Stay = default_stay, margin: Margin = default_margin }
 
+// `scores` needs an entry for every live story, and `before` has to be a page made from this desk.
 pub fn place(
   before: Page,
   desk: Desk,
@@ -26,6 +27,22 @@ pub fn place(
   claim draft.obeys_pins(refresh, result)
   claim draft.keeps_stays(refresh, result)
   claim draft.shows_breaking_news(refresh, result)
+
+  // These two are about the page that goes live, and don't use the Draft's rules. No reader sees a
+  // withdrawn story.
+  claim every _, occupant in before.after(result, now).occupants {
+    not desk.withdrawn.has(occupant.story)
+  }
+
+  // When nothing is pinned and nothing has broken for an hour, no scores can move a story during
+  // its stay, or restart its clock.
+  claim if desk.pins.is_empty() and every _, at in desk.broke_at { now - at >= 60 } {
+    every slot, occupant in before.occupants {
+      if now - occupant.since < policy.stay and not desk.withdrawn.has(occupant.story) {
+        before.after(result, now).occupants.get(slot) == occupant
+      }
+    }
+  }
 
   contest = Contest { scores, margin: policy.margin }
   var next = Draft.start(Refresh { before, desk, now, stay: policy.stay })
