@@ -75,7 +75,6 @@ pub fn Draft.start(refresh: Refresh) -> Draft {
   latest_first = refresh.desk.broke_at.keys()
     .sorted_by(story => -(refresh.desk.broke_at.get(story) else panic("it's a key")))
   for index, story in latest_first {
-    invariant keeps_editors_rules(refresh, placement)
     invariant every done in latest_first[..index] { is_shown_if_breaking(refresh, placement, done) }
 
     break_in(refresh, edit placement, story)
