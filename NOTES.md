@@ -15,3 +15,17 @@
 5. Breaking news gets on the page at once, unless pins and other breaking news hold all of its slots.
 6. Only an editor or breaking news can put a topic over its limit, and a nation's slots show only that nation's stories.
 7. The report shows every page that differs, and gives a true reason for every move.
+
+## Other rules
+- A withdrawal is final, and removes the story's pin. A later pin or `breaking` for it is reported and has no effect, since an editor may not have heard.
+- A day is refused, with its line number, for a time that goes backwards, a name that's unknown or used twice, or a pin that puts a story in a nation's slot when it isn't that nation's.
+- Events in the same minute are applied in the file's order, and followed by one refresh.
+- A pin replaces the slot's earlier pin, and pinning a story again moves it. Pinning or unpinning a story where it is doesn't restart its stay.
+- A nation's story reaches a UK slot only by a pin, and then leaves the nation's slot. Once it's unpinned, its stay is over and it isn't breaking, it competes for its nation's slots again.
+- A story that's already on the page rises as breaking news only in the minute when it breaks, and not if it's pinned. If several breaking stories are waiting, the latest goes first.
+- A displaced story competes at once for any slot that's open, and starts a new stay there.
+- A slot stays empty if no waiting story of its section fits the topic limit. UK stories don't fill a nation's slots, and only the lead is filled from below.
+- Of two waiting stories with the same score, the one published first is preferred.
+- The report has an entry for each refresh with a move or an event other than `readers`. Pages that differ are printed side by side whenever either has changed, with the slots of the editions that differ.
+- `--edition` limits the moves, pages and totals to that edition's slots. The desk's events are all still shown.
+- `--stay` also sets the stay by which the old side is judged.
