@@ -55,7 +55,9 @@ pub spec fn is_shown_if_breaking(refresh: Refresh, next: Placement, story: Str) 
       and refresh.desk.stories.get(story) is some(details)
       and next.slot_of(story) is none {
     every slot: Slot {
-      if section_of(slot) == details.section { refresh.is_reserved(next, slot) }
+      section_of(slot) != details.section
+        or refresh.desk.pins.has(slot)
+        or (next.story_in(slot) is some(holder) and refresh.desk.is_breaking(holder, refresh.now))
     }
   } else {
     true
