@@ -93,11 +93,11 @@ fn departure(
   if desk.is_pinned(story) { return :pinned_elsewhere }
   successor = next.seats.get(slot)
   if successor is some(seat) and seat.arrival is :pinned { return :lost_to_pin(seat.story) }
-  if section_of(slot) != desk.story(story).section { return :pin_ended }
   if next.slot_of(story) is some(to) and to < slot and next.seats.get(to)?.arrival == :breaking {
     return :rose_as_breaking
   }
 
   if successor is some(seat) and seat.arrival is :breaking { return :lost_to_breaking(seat.story) }
+  if section_of(slot) != desk.story(story).section { return :pin_ended }
   if crowded_out.has(story) { :over_topic_limit } else { :sorted }
 }

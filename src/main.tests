@@ -11,6 +11,10 @@ fn days() -> FakeDisk {
   disk.files["welsh"] =
     concat(["23:40 publish a wales world 1 A\n23:45 publish b wales sport 5 B\n"])
   disk.files["rivals"] = concat(["23:40 publish a ni sport 1 A\n23:45 publish b ni sport 5 B\n"])
+  disk.files["unpinned"] = concat([
+    "23:00 publish w wales sport 3 W\n23:00 pin w uk-1\n",
+    "23:10 publish fire uk crime 3 F\n23:10 breaking fire\n23:10 unpin w\n",
+  ])
   disk.files["empty"] = []
   disk.files["typo"] = concat(["06:00 publish a uk world 3 A\n06:10 withdraw b\n"])
   disk.files["latin-1"] = concat(["06:00 publish a uk world 3 ", [0xa3], "5\n"])
@@ -54,6 +58,11 @@ test "--edition leaves out other nations' moves" {
   expect shadow("welsh --edition scotland") == 0
   expect has_printed(["23:45 the pages agree", "Moves 0 0"])
   expect not Stdout.out.contains("wales-1") and not Stdout.out.contains("Wales")
+}
+
+test "breaking news that takes an unpinned story's slot forces its move, on both sides" {
+  expect shadow("unpinned") == 0 and has_printed(["Moves 3 3", "Needless moves 0 0"])
+  expect Stdout.out.utf8()?.count("displaced by breaking news, fire") == 2
 }
 
 test "--stay and --margin reach the placer" {
