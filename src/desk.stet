@@ -12,6 +12,7 @@ pub type Desk {
   pub readonly withdrawn: Set<Text> = Set(),
   pub readonly pins: Map<Slot, Text> = Map(),
 }
+  claim every story in @withdrawn { @stories.has(story) }
   claim every _, story in @pins { not @withdrawn.has(story) }
   claim every a, first in @pins {
     every b, second in @pins { a == b or first != second }
@@ -62,6 +63,19 @@ pub fn Desk.mistake_in(self, event: Event) -> Mistake? {
 // mistake, but it has no effect.
 pub fn Desk.ignores(self, event: Event) -> Bool { @withdrawn.has(event.story_name()) }
 
+// Whether an event ends the pin that holds `story` in `slot`.
+spec fn ends_pin(event: Event, story: Str, slot: Slot, withdrawn: Set<Text>) -> Bool {
+  match event {
+    :unpin(name) | :withdraw(name) => name == story
+    :pin(name, to) => if name == story {
+      to != slot
+    } else {
+      to == slot and not withdrawn.has(name)
+    }
+    :publish(_) | :readers(_, _) | :breaking(_) => false
+  }
+}
+
 pub fn Desk.apply(edit self, now: Minute, event: Event) {
   require @mistake_in(event) is none
 
@@ -74,10 +88,29 @@ pub fn Desk.apply(edit self, now: Minute, event: Event) {
   claim if event is :pin(name, slot) and not @withdrawn.has(name) { @pins.get(slot) == name }
   claim every slot, name in @pins { (old @pins).get(slot) == name or event == :pin(name, slot) }
 
-  // The same goes for breaking news.
+  // It lasts until an editor ends or replaces it, and no longer.
+  claim every slot, name in old @pins {
+    (@pins.get(slot) == name) == not ends_pin(event, name, slot, old @withdrawn)
+  }
+
+  // Breaking news is noted unless its story is withdrawn, and nothing else makes a story break.
   claim if event is :breaking(name) and not @withdrawn.has(name) { @broke_at.get(name) == now }
   claim every name, at in @broke_at {
     (old @broke_at).get(name) == at or (event == :breaking(name) and at == now)
+  }
+
+  // No other event cuts its hour short.
+  claim every name, at in old @broke_at { @broke_at.get(name) == at or event == :breaking(name) }
+
+  // A story is known from when it's published, and its details never change.
+  claim if event is :publish(story) {
+    @stories.get(story.name) == story and @published_at.get(story.name) == now
+  }
+
+  claim every name: Text {
+    (event is :publish(story) and story.name == name)
+      or (@stories.get(name) == (old @stories).get(name)
+        and @published_at.get(name) == (old @published_at).get(name))
   }
 
   if @ignores(event) { return }
