@@ -1,73 +1,15 @@
 // The next page while it's being made up. A Draft keeps the editors' rules whatever is done to it,
 // so the choice of stories in placer.stet can be changed without putting them at risk.
 import ./desk { Desk }
-import ./events { Minute, day_minutes }
-import ./layout { Section, Slot, section_of }
+import ./layout { Slot, section_of }
 import ./page { Arrival, Departure, Page, Placement }
-
-// A minimum stay, in minutes.
-pub type Stay = Int where 1 <= it <= day_minutes
-
-// The facts that a refresh starts from.
-pub data Refresh { before: read Page, desk: read Desk, now: Minute, stay: Stay }
+import ./rules { Refresh }
 
 pub type Draft { pub readonly refresh: Refresh, pub readonly placement: Placement }
-  claim shows_nothing_withdrawn(@refresh, @placement)
-  claim obeys_pins(@refresh, @placement)
-  claim keeps_stays(@refresh, @placement)
-  claim shows_breaking_news(@refresh, @placement)
-
-pub spec fn shows_nothing_withdrawn(refresh: Refresh, next: Placement) -> Bool {
-  every slot: Slot {
-    if next.story_in(slot) is some(story) { not refresh.desk.withdrawn.has(story) }
-  }
-}
-
-pub spec fn obeys_pins(refresh: Refresh, next: Placement) -> Bool {
-  every slot, story in refresh.desk.pins { next.story_in(slot) == story }
-}
-
-// Until its stay ends, a story keeps its slot. The exceptions are that it's withdrawn, that an
-// editor pins it elsewhere or pins another story there, that breaking news takes the slot, and that
-// it rises as breaking news itself.
-pub spec fn keeps_stays(refresh: Refresh, next: Placement) -> Bool {
-  every slot, occupant in refresh.before.occupants {
-    refresh.now >= occupant.since + refresh.stay
-      or next.story_in(slot) == occupant.story
-      or refresh.desk.withdrawn.has(occupant.story)
-      or refresh.desk.pins.has(slot)
-      or refresh.desk.is_pinned(occupant.story)
-      or (next.story_in(slot) is some(rival) and refresh.desk.is_breaking(rival, refresh.now))
-      or (refresh.desk.is_breaking(occupant.story, refresh.now)
-        and next.slot_of(occupant.story) is some(higher)
-        and higher < slot)
-  }
-}
-
-pub spec fn shows_breaking_news(refresh: Refresh, next: Placement) -> Bool {
-  every story, _ in refresh.desk.broke_at { is_shown_if_breaking(refresh, next, story) }
-}
-
-// A breaking story is on the page, unless pins and other breaking news have all of its section.
-pub spec fn is_shown_if_breaking(refresh: Refresh, next: Placement, story: Str) -> Bool {
-  if refresh.desk.is_breaking(story, refresh.now)
-      and not refresh.desk.withdrawn.has(story)
-      and refresh.desk.stories.get(story) is some(details)
-      and next.slot_of(story) is none {
-    every slot: Slot {
-      section_of(slot) != details.section
-        or refresh.desk.pins.has(slot)
-        or (next.story_in(slot) is some(holder) and refresh.desk.is_breaking(holder, refresh.now))
-    }
-  } else {
-    true
-  }
-}
-
-// Whether a slot has a pin or breaking news in it.
-pub fn Refresh.is_reserved(self, next: Placement, slot: Slot) -> Bool {
-  @desk.pins.has(slot) or (next.story_in(slot) is some(story) and @desk.is_breaking(story, @now))
-}
+  claim rules.shows_nothing_withdrawn(@refresh, @placement)
+  claim rules.obeys_pins(@refresh, @placement)
+  claim rules.keeps_stays(@refresh, @placement)
+  claim rules.shows_breaking_news(@refresh, @placement)
 
 // Starts from the page before, and makes the moves that editors and breaking news demand.
 pub fn Draft.start(refresh: Refresh) -> Draft {
@@ -77,7 +19,9 @@ pub fn Draft.start(refresh: Refresh) -> Draft {
   latest_first = refresh.desk.broke_at.keys()
     .sorted_by(story => -(refresh.desk.broke_at.get(story) else panic("it's a key")))
   for index, story in latest_first {
-    invariant every done in latest_first[..index] { is_shown_if_breaking(refresh, placement, done) }
+    invariant every done in latest_first[..index] {
+      rules.is_shown_if_breaking(refresh, placement, done)
+    }
 
     break_in(refresh, edit placement, story)
   }
@@ -86,9 +30,9 @@ pub fn Draft.start(refresh: Refresh) -> Draft {
 }
 
 spec fn keeps_editors_rules(refresh: Refresh, next: Placement) -> Bool {
-  shows_nothing_withdrawn(refresh, next)
-    and obeys_pins(refresh, next)
-    and keeps_stays(refresh, next)
+  rules.shows_nothing_withdrawn(refresh, next)
+    and rules.obeys_pins(refresh, next)
+    and rules.keeps_stays(refresh, next)
 }
 
 // The page before, with the withdrawals and pins carried out.
@@ -143,9 +87,11 @@ spec fn left_alone(refresh: Refresh, slot: Slot) -> Str? {
 fn break_in(refresh: Refresh, edit next: Placement, story: Str) {
   proved require keeps_editors_rules(refresh, next)
   claim keeps_editors_rules(refresh, next)
-  claim is_shown_if_breaking(refresh, next, story)
+  claim rules.is_shown_if_breaking(refresh, next, story)
   claim every other, _ in refresh.desk.broke_at {
-    if is_shown_if_breaking(refresh, old next, other) { is_shown_if_breaking(refresh, next, other) }
+    if rules.is_shown_if_breaking(refresh, old next, other) {
+      rules.is_shown_if_breaking(refresh, next, other)
+    }
   }
 
   to = breaking_slot(refresh, next, story) else return
@@ -158,7 +104,7 @@ fn break_in(refresh: Refresh, edit next: Placement, story: Str) {
 // reserved. One that's already on the page rises only in the minute when it breaks, so it doesn't
 // creep up as other news cools.
 fn breaking_slot(refresh: Refresh, next: Placement, story: Str) -> Slot? {
-  claim if result is none { is_shown_if_breaking(refresh, next, story) }
+  claim if result is none { rules.is_shown_if_breaking(refresh, next, story) }
 
   desk = refresh.desk
   if not desk.is_live(story) or not desk.is_breaking(story, refresh.now) { return none }

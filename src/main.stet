@@ -6,13 +6,13 @@ import glue
 import io
 import system
 import ./day { Day }
-import ./draft { Stay }
 import ./events
 import ./layout { Edition }
 import ./legacy
 import ./placer { Margin, Policy }
 import ./replay { Replay }
 import ./report { Report }
+import ./rules { Stay }
 
 // Replays a news day through the old homepage placement and the new one, and shows each page that
 // differs, with the reason for every move.

@@ -1,9 +1,9 @@
 // Judges which moves were needless, and adds up a day. Both sides are judged in the same way.
 import ./desk { Desk }
-import ./draft { Stay }
 import ./events { Minute }
 import ./layout { Slot, lead, section_of }
 import ./page { Departure, Move, Page }
+import ./rules { Stay }
 
 // A story that comes back within this long needn't have left.
 const bounce_minutes = 60

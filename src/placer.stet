@@ -1,10 +1,11 @@
 // The new placement. It starts from the page before, and moves a story only for a reason.
 import ./desk { Desk }
-import ./draft { Draft, Refresh, Stay }
+import ./draft { Draft }
 import ./events { Minute }
 import ./layout { Slot, lead, section_of }
 import ./page { Page, Placement }
 import ./python { Score }
+import ./rules { Refresh, Stay }
 
 // How far a story has to outscore another to take its slot, as a percentage.
 pub type Margin = u16
@@ -23,10 +24,10 @@ pub fn place(
   policy: Policy,
 ) -> Placement {
   spec refresh = Refresh { before, desk, now, stay: policy.stay }
-  claim draft.shows_nothing_withdrawn(refresh, result)
-  claim draft.obeys_pins(refresh, result)
-  claim draft.keeps_stays(refresh, result)
-  claim draft.shows_breaking_news(refresh, result)
+  claim rules.shows_nothing_withdrawn(refresh, result)
+  claim rules.obeys_pins(refresh, result)
+  claim rules.keeps_stays(refresh, result)
+  claim rules.shows_breaking_news(refresh, result)
 
   // These two are about the page that goes live, and don't use the Draft's rules. No reader sees a
   // withdrawn story.
