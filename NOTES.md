@@ -22,7 +22,8 @@
 - Events in the same minute are applied in the file's order, and followed by one refresh.
 - A pin replaces the slot's earlier pin, and pinning a story again moves it. Pinning or unpinning a story where it is doesn't restart its stay.
 - A nation's story reaches a UK slot only by a pin, and then leaves the nation's slot. Once it's unpinned, its stay is over and it isn't breaking, it competes for its nation's slots again.
-- A story that's already on the page rises as breaking news only in the minute when it breaks, and not if it's pinned. If several breaking stories are waiting, the latest goes first.
+- A story that's already on the page rises as breaking news only in the minute when it breaks, and not if it's pinned. One that loses its slot to a pin is placed afresh, which may be higher. If several breaking stories are waiting, the latest goes first.
+- Another `breaking` for a story starts its hour again, and it may rise again in that minute.
 - A displaced story competes at once for any slot that's open, and starts a new stay there.
 - A slot stays empty if no waiting story of its section fits the topic limit. UK stories don't fill a nation's slots, and only the lead is filled from below.
 - Of two waiting stories with the same score, the one published first is preferred.

@@ -10,6 +10,8 @@ pub type Draft { pub readonly refresh: Refresh, pub readonly placement: Placemen
   claim rules.obeys_pins(@refresh, @placement)
   claim rules.keeps_stays(@refresh, @placement)
   claim rules.shows_breaking_news(@refresh, @placement)
+  claim rules.holds_breaking_news(@refresh, @placement)
+  claim rules.puts_breaking_news_highest(@refresh, @placement)
 
 // Starts from the page before, and makes the moves that editors and breaking news demand.
 pub fn Draft.start(refresh: Refresh) -> Draft {
@@ -33,6 +35,8 @@ spec fn keeps_editors_rules(refresh: Refresh, next: Placement) -> Bool {
   rules.shows_nothing_withdrawn(refresh, next)
     and rules.obeys_pins(refresh, next)
     and rules.keeps_stays(refresh, next)
+    and rules.holds_breaking_news(refresh, next)
+    and rules.puts_breaking_news_highest(refresh, next)
 }
 
 // The page before, with the withdrawals and pins carried out.
@@ -145,6 +149,7 @@ pub fn Draft.release(edit self, slot: Slot, reason: Departure) {
 // Gives a slot to a story for its score.
 pub fn Draft.award(edit self, slot: Slot, story: Str) {
   proved require @is_open(slot) and @is_waiting(story)
+  proved require @refresh.desk.stories.get(story)?.section == section_of(slot)
 
   arrival: Arrival = match @placement.story_in(slot) {
     some(rival) => :outscored(rival)

@@ -28,6 +28,8 @@ pub fn place(
   claim rules.obeys_pins(refresh, result)
   claim rules.keeps_stays(refresh, result)
   claim rules.shows_breaking_news(refresh, result)
+  claim rules.holds_breaking_news(refresh, result)
+  claim rules.puts_breaking_news_highest(refresh, result)
 
   // These two are about the page that goes live, and don't use the Draft's rules. No reader sees a
   // withdrawn story.
@@ -35,14 +37,16 @@ pub fn place(
     not desk.withdrawn.has(occupant.story)
   }
 
-  // When nothing is pinned and nothing has broken for an hour, no scores can move a story during
-  // its stay, or restart its clock.
-  claim if desk.pins.is_empty() and every _, at in desk.broke_at { now - at >= 60 } {
+  // When nothing is pinned, and any breaking news broke earlier and is on the page already, nothing
+  // but a withdrawal can move a story during its stay, or restart its clock.
+  claim if rules.is_quiet(refresh) {
     every slot, occupant in before.occupants {
       if now - occupant.since < policy.stay and not desk.withdrawn.has(occupant.story) {
         before.after(result, now).occupants.get(slot) == occupant
       }
     }
+  } by {
+    rules.quiet_refresh_keeps_stays(refresh, result)
   }
 
   contest = Contest { scores, margin: policy.margin }

@@ -159,6 +159,27 @@ test "breaking news that loses its slot to a pin takes the next" {
   expect rig.at(2) == "a fire c d e f"
 }
 
+test "breaking news that loses its slot to a pin takes the highest that's free, even a higher one" {
+  var rig = full_page()
+  rig.tell("pin a uk-1")
+  rig.break_news(1, "fire", "uk weather")
+  _ = rig.at(1)
+  rig.tell("unpin a")
+  rig.tell("pin f uk-2")
+  expect rig.at(2) == "fire f c d e a"
+}
+
+test "a story that breaks again may rise again" {
+  var rig = full_page()
+  rig.tell("pin a uk-1")
+  rig.break_news(1, "fire", "uk weather")
+  _ = rig.at(1)
+  rig.tell("unpin a")
+  rig.now = 5
+  rig.tell("breaking fire")
+  expect rig.at(5) == "fire a c d e f"
+}
+
 test "a nation's breaking news takes that nation's slots, and waits if they're all reserved" {
   var rig = full_page()
   for minute, story in ["one", "two", "three", "four"] {

@@ -20,20 +20,66 @@ pub spec fn obeys_pins(refresh: Refresh, next: Placement) -> Bool {
   every slot, story in refresh.desk.pins { next.story_in(slot) == story }
 }
 
-// Until its stay ends, a story keeps its slot. The exceptions are that it's withdrawn, that an
-// editor pins it elsewhere or pins another story there, that breaking news takes the slot, and that
-// it rises as breaking news itself.
+// Until its stay ends, a story keeps its slot. The exceptions are that the editors remove it, that
+// breaking news comes to the slot by right, and that it rises as breaking news itself.
 pub spec fn keeps_stays(refresh: Refresh, next: Placement) -> Bool {
   every slot, occupant in refresh.before.occupants {
     refresh.now >= occupant.since + refresh.stay
-      or next.story_in(slot) == occupant.story
-      or refresh.desk.withdrawn.has(occupant.story)
-      or refresh.desk.pins.has(slot)
-      or refresh.desk.is_pinned(occupant.story)
-      or (next.story_in(slot) is some(rival) and refresh.desk.is_breaking(rival, refresh.now))
-      or (refresh.desk.is_breaking(occupant.story, refresh.now)
-        and next.slot_of(occupant.story) is some(higher)
-        and higher < slot)
+      or is_kept_or_called_away(refresh, next, occupant.story, slot)
+      or (next.story_in(slot) is some(rival) and may_break_in(refresh, rival, slot))
+  }
+}
+
+// A breaking story keeps its slot even after its stay, and other breaking news can't take it.
+pub spec fn holds_breaking_news(refresh: Refresh, next: Placement) -> Bool {
+  every slot, occupant in refresh.before.occupants {
+    not refresh.desk.is_breaking(occupant.story, refresh.now)
+      or is_kept_or_called_away(refresh, next, occupant.story, slot)
+  }
+}
+
+// A story still has its slot, or is withdrawn, or is pinned elsewhere, or has another story's pin
+// on its slot, or has risen as it breaks.
+spec fn is_kept_or_called_away(refresh: Refresh, next: Placement, story: Str, slot: Slot) -> Bool {
+  next.story_in(slot) == story
+    or refresh.desk.withdrawn.has(story)
+    or refresh.desk.is_pinned(story)
+    or refresh.desk.pins.has(slot)
+    or any to: Slot {
+      next.story_in(to) == story and may_rise(refresh, story, slot, to)
+    }
+}
+
+// A story rises only in the minute when it breaks, and only within its section.
+spec fn may_rise(refresh: Refresh, story: Str, from: Slot, to: Slot) -> Bool {
+  refresh.desk.broke_at.get(story) == refresh.now
+    and to < from
+    and section_of(to) == section_of(from)
+}
+
+// Breaking news may come to a slot of its own section. If it was on the page already, it has to
+// have lost its slot to a pin, or else be rising as it breaks.
+spec fn may_break_in(refresh: Refresh, story: Str, to: Slot) -> Bool {
+  refresh.desk.is_breaking(story, refresh.now)
+    and refresh.desk.stories.get(story)?.section == section_of(to)
+    and every from, occupant in refresh.before.occupants {
+      occupant.story != story or refresh.desk.pins.has(from) or may_rise(refresh, story, from, to)
+    }
+}
+
+// Breaking news comes to a slot only if pins and other breaking news have all those above it.
+pub spec fn puts_breaking_news_highest(refresh: Refresh, next: Placement) -> Bool {
+  every slot: Slot {
+    if next.story_in(slot) is some(story)
+        and refresh.desk.is_breaking(story, refresh.now)
+        and refresh.before.story_in(slot) != story
+        and not refresh.desk.pins.has(slot) {
+      every higher: Slot {
+        higher >= slot
+          or section_of(higher) != section_of(slot)
+          or has_pin_or_breaking_news(refresh, next, higher)
+      }
+    }
   }
 }
 
@@ -48,13 +94,35 @@ pub spec fn is_shown_if_breaking(refresh: Refresh, next: Placement, story: Str) 
       and refresh.desk.stories.get(story) is some(details)
       and next.slot_of(story) is none {
     every slot: Slot {
-      section_of(slot) != details.section
-        or refresh.desk.pins.has(slot)
-        or (next.story_in(slot) is some(holder) and refresh.desk.is_breaking(holder, refresh.now))
+      section_of(slot) != details.section or has_pin_or_breaking_news(refresh, next, slot)
     }
   } else {
     true
   }
+}
+
+// Nothing is pinned, and any story that's breaking broke earlier and is on the page already.
+pub spec fn is_quiet(refresh: Refresh) -> Bool {
+  refresh.desk.pins.is_empty() and every story, at in refresh.desk.broke_at {
+    refresh.now - at >= 60
+      or (at < refresh.now and any slot: Slot { refresh.before.story_in(slot) == story })
+  }
+}
+
+pub proof fn quiet_refresh_keeps_stays(refresh: Refresh, next: Placement) {
+  require keeps_stays(refresh, next), is_quiet(refresh)
+  claim every slot, occupant in refresh.before.occupants {
+    if refresh.now - occupant.since < refresh.stay
+        and not refresh.desk.withdrawn.has(occupant.story) {
+      next.story_in(slot) == occupant.story
+    }
+  }
+}
+
+// The rules say this apart from `is_reserved`, so that one slip can't change both.
+spec fn has_pin_or_breaking_news(refresh: Refresh, next: Placement, slot: Slot) -> Bool {
+  refresh.desk.pins.has(slot)
+    or (next.story_in(slot) is some(holder) and refresh.desk.is_breaking(holder, refresh.now))
 }
 
 // Whether a slot has a pin or breaking news in it.
