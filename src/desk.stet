@@ -13,7 +13,9 @@ pub type Desk {
   pub readonly pins: Map<Slot, Text> = Map(),
 }
   claim every story in @withdrawn { @stories.has(story) }
-  claim every _, story in @pins { not @withdrawn.has(story) }
+  claim every slot, story in @pins {
+    not @withdrawn.has(story) and may_show(@stories, story, slot)
+  }
   claim every a, first in @pins {
     every b, second in @pins { a == b or first != second }
   }
@@ -32,6 +34,12 @@ pub fn Desk.story(self, name: Str) -> read Story {
 }
 
 pub fn Desk.is_live(self, name: Str) -> Bool { @stories.has(name) and not @withdrawn.has(name) }
+
+// Any published story may be in a UK slot, but a nation's slots are only for that nation's.
+pub spec fn may_show(stories: Map<Text, Story>, name: Str, slot: Slot) -> Bool {
+  stories.get(name) is some(story)
+    and (section_of(slot) == :uk or section_of(slot) == story.section)
+}
 
 pub fn Desk.is_pinned(self, name: Str) -> Bool {
   claim result == any slot: Slot { @pins.get(slot) == name }

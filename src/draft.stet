@@ -8,6 +8,7 @@ import ./rules { Refresh }
 pub type Draft { pub readonly refresh: Refresh, pub readonly placement: Placement }
   claim rules.shows_nothing_withdrawn(@refresh, @placement)
   claim rules.obeys_pins(@refresh, @placement)
+  claim rules.keeps_to_sections(@refresh, @placement)
   claim rules.keeps_stays(@refresh, @placement)
   claim rules.shows_breaking_news(@refresh, @placement)
   claim rules.holds_breaking_news(@refresh, @placement)
@@ -34,6 +35,7 @@ pub fn Draft.start(refresh: Refresh) -> Draft {
 spec fn keeps_editors_rules(refresh: Refresh, next: Placement) -> Bool {
   rules.shows_nothing_withdrawn(refresh, next)
     and rules.obeys_pins(refresh, next)
+    and rules.keeps_to_sections(refresh, next)
     and rules.keeps_stays(refresh, next)
     and rules.holds_breaking_news(refresh, next)
     and rules.puts_breaking_news_highest(refresh, next)

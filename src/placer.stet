@@ -15,7 +15,7 @@ pub const default_margin: Margin = 15
 
 pub data Policy { stay: Stay = default_stay, margin: Margin = default_margin }
 
-// `scores` needs an entry for every live story, and `before` has to be a page made from this desk.
+// `scores` needs an entry for every live story.
 pub fn place(
   before: Page,
   desk: Desk,
@@ -23,16 +23,20 @@ pub fn place(
   now: Minute,
   policy: Policy,
 ) -> Placement {
+  proved require rules.keeps_nations_apart(before, desk)
   spec refresh = Refresh { before, desk, now, stay: policy.stay }
   claim rules.shows_nothing_withdrawn(refresh, result)
   claim rules.obeys_pins(refresh, result)
+  claim rules.keeps_to_sections(refresh, result)
   claim rules.keeps_stays(refresh, result)
   claim rules.shows_breaking_news(refresh, result)
   claim rules.holds_breaking_news(refresh, result)
   claim rules.puts_breaking_news_highest(refresh, result)
 
-  // These two are about the page that goes live, and don't use the Draft's rules. No reader sees a
-  // withdrawn story.
+  // The rest are about the page that goes live, and don't use the Draft's rules.
+  claim rules.keeps_nations_apart(before.after(result, now), desk)
+
+  // No reader sees a withdrawn story.
   claim every _, occupant in before.after(result, now).occupants {
     not desk.withdrawn.has(occupant.story)
   }

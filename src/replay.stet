@@ -7,6 +7,7 @@ import ./legacy { Legacy }
 import ./page { Move, Page, Placement }
 import ./placer { Policy }
 import ./python { Score, Spell }
+import ./rules
 
 // The page is refreshed this often, and also in each minute that has an event.
 const refresh_minutes = 10
@@ -49,6 +50,7 @@ fn Side.go_live(edit self, placement: Placement, take scores: Map<Text, Score>, 
 }
 
 pub type Replay { desk: Desk = Desk.new(), policy: Policy, old_side: Side, new_side: Side }
+  claim rules.keeps_nations_apart(@new_side.latest.page, @desk)
 
 pub fn Replay.new(policy: Policy) -> Replay {
   Replay {

@@ -20,6 +20,22 @@ pub spec fn obeys_pins(refresh: Refresh, next: Placement) -> Bool {
   every slot, story in refresh.desk.pins { next.story_in(slot) == story }
 }
 
+// A story comes to a slot outside its own section only by a pin.
+pub spec fn keeps_to_sections(refresh: Refresh, next: Placement) -> Bool {
+  every slot: Slot {
+    if next.story_in(slot) is some(story) {
+      refresh.desk.stories.get(story)?.section == section_of(slot)
+        or refresh.desk.pins.get(slot) == story
+        or refresh.before.story_in(slot) == story
+    }
+  }
+}
+
+// Every story on the page has been published, and a nation's slots have only that nation's.
+pub spec fn keeps_nations_apart(shown: Page, newsdesk: Desk) -> Bool {
+  every slot, occupant in shown.occupants { desk.may_show(newsdesk.stories, occupant.story, slot) }
+}
+
 // Until its stay ends, a story keeps its slot. The exceptions are that the editors remove it, that
 // breaking news comes to the slot by right, and that it rises as breaking news itself.
 pub spec fn keeps_stays(refresh: Refresh, next: Placement) -> Bool {
