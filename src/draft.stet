@@ -1,14 +1,16 @@
 // The next page while it's being made up. A Draft keeps the editors' rules whatever is done to it,
 // so the choice of stories in placer.stet can be changed without putting them at risk.
 import ./desk { Desk }
-import ./layout { Slot, section_of }
+import ./layout { Slot, lead, section_of }
 import ./page { Arrival, Departure, Page, Placement }
 import ./rules { Refresh }
 
 pub type Draft { pub readonly refresh: Refresh, pub readonly placement: Placement }
+  claim rules.keeps_nations_apart(@refresh.before, @refresh.desk)
   claim rules.shows_nothing_withdrawn(@refresh, @placement)
   claim rules.obeys_pins(@refresh, @placement)
   claim rules.keeps_to_sections(@refresh, @placement)
+  claim rules.keeps_topic_limits(@refresh, @placement)
   claim rules.keeps_stays(@refresh, @placement)
   claim rules.shows_breaking_news(@refresh, @placement)
   claim rules.holds_breaking_news(@refresh, @placement)
@@ -16,6 +18,7 @@ pub type Draft { pub readonly refresh: Refresh, pub readonly placement: Placemen
 
 // Starts from the page before, and makes the moves that editors and breaking news demand.
 pub fn Draft.start(refresh: Refresh) -> Draft {
+  proved require rules.keeps_nations_apart(refresh.before, refresh.desk)
   claim identical(result.refresh, refresh)
 
   var placement = edited(refresh)
@@ -36,9 +39,18 @@ spec fn keeps_editors_rules(refresh: Refresh, next: Placement) -> Bool {
   rules.shows_nothing_withdrawn(refresh, next)
     and rules.obeys_pins(refresh, next)
     and rules.keeps_to_sections(refresh, next)
+    and has_only_forced_arrivals(refresh, next)
     and rules.keeps_stays(refresh, next)
     and rules.holds_breaking_news(refresh, next)
     and rules.puts_breaking_news_highest(refresh, next)
+}
+
+spec fn has_only_forced_arrivals(refresh: Refresh, next: Placement) -> Bool {
+  every slot: Slot {
+    next.story_in(slot) is none
+      or next.story_in(slot) == refresh.before.story_in(slot)
+      or refresh.is_reserved(next, slot)
+  }
 }
 
 // The page before, with the withdrawals and pins carried out.
@@ -142,6 +154,29 @@ pub fn Draft.is_waiting(self, story: Str) -> Bool {
   @refresh.desk.is_live(story) and @placement.slot_of(story) is none
 }
 
+// The other slots of this one's section that have the story's topic in them.
+pub fn Draft.topic_slots(self, story: Str, slot: Slot) -> List<Slot> {
+  claim every other: Slot {
+    result.has(other) == rules.shares_topic(@refresh.desk, @placement, story, slot, other)
+  }
+
+  desk = @refresh.desk
+  section_of(slot)
+    .slots()
+    .filter(
+      other => other != slot
+        and @placement.story_in(other) is some(holder)
+        and desk.story(holder).topic == desk.story(story).topic
+    )
+}
+
+// Whether a waiting story could take this slot without its topic being over the limit.
+pub fn Draft.fits_topic_limit(self, story: Str, slot: Slot) -> Bool {
+  claim if result { rules.has_room(@refresh.desk, @placement, story, slot) }
+
+  @topic_slots(story, slot).size < section_of(slot).topic_limit
+}
+
 pub fn Draft.release(edit self, slot: Slot, reason: Departure) {
   proved require @is_open(slot)
 
@@ -152,12 +187,57 @@ pub fn Draft.release(edit self, slot: Slot, reason: Departure) {
 pub fn Draft.award(edit self, slot: Slot, story: Str) {
   proved require @is_open(slot) and @is_waiting(story)
   proved require @refresh.desk.stories.get(story)?.section == section_of(slot)
+  proved require rules.has_room(@refresh.desk, @placement, story, slot)
 
-  arrival: Arrival = match @placement.story_in(slot) {
+  spec earlier = @placement
+  win(edit @placement, slot, story)
+  proof newcomer_with_room_keeps_limits(@refresh, earlier, @placement, story, slot)
+}
+
+proof fn newcomer_with_room_keeps_limits(
+  refresh: Refresh,
+  earlier: Placement,
+  next: Placement,
+  story: Str,
+  slot: Slot,
+) {
+  require rules.keeps_topic_limits(refresh, earlier),
+    rules.has_room(refresh.desk, earlier, story, slot)
+  require not refresh.is_reserved(earlier, slot), not refresh.desk.is_breaking(story, refresh.now)
+  require every other: Slot {
+    next.story_in(other) == if other == slot { story } else { earlier.story_in(other) }
+  }
+
+  claim rules.keeps_topic_limits(refresh, next)
+
+  prove every other: Slot {
+    if other != slot
+        and earlier.story_in(other) is some(holder)
+        and rules.has_room(refresh.desk, earlier, holder, other) {
+      rules.has_room(refresh.desk, next, holder, other)
+    }
+  }
+}
+
+// Moves a UK story up to the lead for its score.
+pub fn Draft.promote(edit self, from: Slot) {
+  proved require from != lead and @is_open(from) and @is_open(lead)
+  proved require @placement.story_in(from) is some(story)
+    and @refresh.desk.stories.get(story)?.section == :uk
+
+  story: Text = @placement.story_in(from) else panic("the slot has a story")
+  @placement.vacate(from, :rose_to_lead)
+  win(edit @placement, lead, story)
+}
+
+fn win(edit next: Placement, slot: Slot, story: Str) {
+  proved require next.slot_of(story) is none
+
+  arrival: Arrival = match next.story_in(slot) {
     some(rival) => :outscored(rival)
     none => :filled_gap
   }
 
-  @placement.vacate(slot, :outscored_by(story))
-  @placement.seat(slot, story, arrival)
+  next.vacate(slot, :outscored_by(story))
+  next.seat(slot, story, arrival)
 }

@@ -28,6 +28,7 @@ pub fn place(
   claim rules.shows_nothing_withdrawn(refresh, result)
   claim rules.obeys_pins(refresh, result)
   claim rules.keeps_to_sections(refresh, result)
+  claim rules.keeps_topic_limits(refresh, result)
   claim rules.keeps_stays(refresh, result)
   claim rules.shows_breaking_news(refresh, result)
   claim rules.holds_breaking_news(refresh, result)
@@ -51,6 +52,13 @@ pub fn place(
     }
   } by {
     rules.quiet_refresh_keeps_stays(refresh, result)
+  }
+
+  // Without a new pin or breaking news, no scores can put a topic over its limit.
+  claim if rules.has_no_new_demands(refresh) and rules.is_varied(before, desk) {
+    rules.is_varied(before.after(result, now), desk)
+  } by {
+    rules.scores_keep_a_page_varied(refresh, result, before.after(result, now))
   }
 
   contest = Contest { scores, margin: policy.margin }
@@ -86,27 +94,10 @@ fn Contest.cost(self, placement: Placement, slot: Slot) -> (Int, Int) {
   if placement.story_in(slot) is some(story) { (@score(story), -slot) } else { (-1, slot) }
 }
 
-// The other slots of this one's section that have the story's topic in them.
-fn topic_slots(next: Draft, story: Str, slot: Slot) -> List<Slot> {
-  desk = next.refresh.desk
-  section_of(slot)
-    .slots()
-    .filter(
-      other => other != slot
-        and next.placement.story_in(other) is some(holder)
-        and desk.story(holder).topic == desk.story(story).topic
-    )
-}
-
-// Whether a waiting story could take this slot without its topic being over the limit.
-fn fits_topic_limit(next: Draft, story: Str, slot: Slot) -> Bool {
-  topic_slots(next, story, slot).size < section_of(slot).topic_limit
-}
-
 // Whether pins, breaking news and stories that score as well use up the topic's limit. A weaker
 // story doesn't count, even during its stay, or the lead might go to make room for it.
 fn is_surplus(next: Draft, contest: Contest, story: Str, slot: Slot) -> Bool {
-  ahead = topic_slots(next, story, slot).count(
+  ahead = next.topic_slots(story, slot).count(
     other => next.refresh.is_reserved(next.placement, other)
       or (next.placement.story_in(other) is some(holder)
         and contest.score(holder) >= contest.score(story))
@@ -134,7 +125,7 @@ fn could_lead(next: Draft, story: Str) -> Bool {
   if next.refresh.desk.story(story).section != :uk { return false }
   match next.placement.slot_of(story) {
     some(slot) => next.is_open(slot)
-    none => next.is_waiting(story) and fits_topic_limit(next, story, lead)
+    none => next.is_waiting(story) and next.fits_topic_limit(story, lead)
   }
 }
 
@@ -143,8 +134,10 @@ fn choose_lead(edit next: Draft, contest: Contest, ranked: [Text]) {
   if not next.is_open(lead) { return }
   best = ranked.first_where(story => could_lead(next, story)) else return
   if not contest.beats(best, next.placement.story_in(lead)) { return }
-  if next.placement.slot_of(best) is some(slot) { next.release(slot, :rose_to_lead) }
-  next.award(lead, best)
+  match next.placement.slot_of(best) {
+    some(slot) => next.promote(slot)
+    none => next.award(lead, best)
+  }
 }
 
 // A waiting story takes the weakest slot that it may have, so that no other story has to move.
@@ -152,7 +145,7 @@ fn offer_a_slot(edit next: Draft, contest: Contest, story: Str) {
   if not next.is_waiting(story) { return }
   section = next.refresh.desk.story(story).section
   choices =
-    section.slots().filter(slot => next.is_open(slot) and fits_topic_limit(next, story, slot))
+    section.slots().filter(slot => next.is_open(slot) and next.fits_topic_limit(story, slot))
   weakest = choices.min_by(slot => contest.cost(next.placement, slot)) else return
   if contest.beats(story, next.placement.story_in(weakest)) { next.award(weakest, story) }
 }

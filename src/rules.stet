@@ -1,7 +1,7 @@
 // The rules that each new page has to keep, as claims state them. draft.stet keeps them.
 import ./desk { Desk }
 import ./events { Minute, day_minutes }
-import ./layout { Slot, section_of }
+import ./layout { Slot, lead, section_of }
 import ./page { Page, Placement }
 
 // A minimum stay, in minutes.
@@ -34,6 +34,50 @@ pub spec fn keeps_to_sections(refresh: Refresh, next: Placement) -> Bool {
 // Every story on the page has been published, and a nation's slots have only that nation's.
 pub spec fn keeps_nations_apart(shown: Page, newsdesk: Desk) -> Bool {
   every slot, occupant in shown.occupants { desk.may_show(newsdesk.stories, occupant.story, slot) }
+}
+
+// A story that comes to a slot without a pin or breaking news leaves its topic within the limit.
+// The exception is one that rises to the lead from a slot that it could have kept, since that adds
+// nothing to its topic.
+pub spec fn keeps_topic_limits(refresh: Refresh, next: Placement) -> Bool {
+  every slot: Slot {
+    if next.story_in(slot) is some(story) and refresh.before.story_in(slot) != story {
+      has_pin_or_breaking_news(refresh, next, slot)
+        or has_room(refresh.desk, next, story, slot)
+        or (slot == lead and could_have_stayed(refresh, next, story))
+    }
+  }
+}
+
+spec fn could_have_stayed(refresh: Refresh, next: Placement, story: Str) -> Bool {
+  any from: Slot {
+    refresh.before.story_in(from) == story and not has_pin_or_breaking_news(refresh, next, from)
+  }
+}
+
+// Apart from this slot, at most one UK slot has the story's topic, or none of the nation's.
+pub spec fn has_room(newsdesk: Desk, next: Placement, story: Str, slot: Slot) -> Bool {
+  every first: Slot {
+    if shares_topic(newsdesk, next, story, slot, first) {
+      section_of(slot) == :uk and every second: Slot {
+        second == first or not shares_topic(newsdesk, next, story, slot, second)
+      }
+    }
+  }
+}
+
+// Whether `other` is another slot of this one's section, and has the story's topic in it.
+pub spec fn shares_topic(
+  newsdesk: Desk,
+  next: Placement,
+  story: Str,
+  slot: Slot,
+  other: Slot,
+) -> Bool {
+  other != slot
+    and section_of(other) == section_of(slot)
+    and next.story_in(other) is some(holder)
+    and have_one_topic(newsdesk, holder, story)
 }
 
 // Until its stay ends, a story keeps its slot. The exceptions are that the editors remove it, that
@@ -133,6 +177,42 @@ pub proof fn quiet_refresh_keeps_stays(refresh: Refresh, next: Placement) {
       next.story_in(slot) == occupant.story
     }
   }
+}
+
+// No three UK slots have the same topic, and nor do both of a nation's.
+pub spec fn is_varied(shown: Page, newsdesk: Desk) -> Bool {
+  every a, first in shown.occupants {
+    every b, second in shown.occupants {
+      if a < b
+          and section_of(a) == section_of(b)
+          and have_one_topic(newsdesk, first.story, second.story) {
+        section_of(a) == :uk and every c, third in shown.occupants {
+          c == a
+            or c == b
+            or section_of(c) != :uk
+            or not have_one_topic(newsdesk, first.story, third.story)
+        }
+      }
+    }
+  }
+}
+
+spec fn have_one_topic(newsdesk: Desk, first: Str, second: Str) -> Bool {
+  newsdesk.stories.get(first)?.topic == newsdesk.stories.get(second)?.topic
+}
+
+// Each pinned story is in its slot already, and nothing has broken for an hour.
+pub spec fn has_no_new_demands(refresh: Refresh) -> Bool {
+  (every slot, story in refresh.desk.pins { refresh.before.story_in(slot) == story })
+    and every _, at in refresh.desk.broke_at { refresh.now - at >= 60 }
+}
+
+pub proof fn scores_keep_a_page_varied(refresh: Refresh, next: Placement, after: Page) {
+  require keeps_nations_apart(refresh.before, refresh.desk), keeps_to_sections(refresh, next)
+  require obeys_pins(refresh, next), keeps_topic_limits(refresh, next)
+  require has_no_new_demands(refresh), is_varied(refresh.before, refresh.desk)
+  require every slot: Slot { after.story_in(slot) == next.story_in(slot) }
+  claim is_varied(after, refresh.desk)
 }
 
 // The rules say this apart from `is_reserved`, so that one slip can't change both.
