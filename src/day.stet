@@ -1,15 +1,24 @@
 // A whole news day, read from its file.
 import ./desk { Desk }
-import ./events { TimedEvent }
+import ./events { Minute, TimedEvent }
 
 // The events are in order of time, and a Desk can apply them in that order.
 pub type Day { pub readonly events: List<TimedEvent> }
+  claim is_in_order(@events)
+
+spec fn is_in_order(timed: [TimedEvent]) -> Bool {
+  every later in 0..timed.size {
+    every earlier in 0..later { timed[earlier].at <= timed[later].at }
+  }
+}
 
 pub data BadLine { number: Int, message: Text }
 
 pub fn Day.parse(text: Str) -> Day {
   var timed_events = List<TimedEvent>(), newsdesk = Desk.new()
   for index, line in text.trim_prefix("\u{feff}").lines() {
+    invariant is_in_order(timed_events)
+
     number = index + 1
     parsed = events.parse_line(line) catch e { fail BadLine { number, message: e.message } }
     timed = parsed else continue
@@ -26,6 +35,14 @@ pub fn Day.parse(text: Str) -> Day {
   }
 
   Day { events: timed_events }
+}
+
+// How many of the events have happened by the end of that minute.
+pub fn Day.count_by(self, now: Minute) -> Size {
+  claim result <= @events.size
+  claim every index, timed in @events { (index < result) == (timed.at <= now) }
+
+  @events.partition_point(timed => timed.at <= now)
 }
 
 test "a day saved on Windows is read" {

@@ -1,7 +1,7 @@
 // Runs a day through the old placement and the new, a refresh at a time.
 import ./day { Day }
 import ./desk { Desk }
-import ./events { Event, Minute, day_minutes }
+import ./events { Event, Minute, TimedEvent, day_minutes }
 import ./layout { Edition }
 import ./legacy { Legacy }
 import ./page { Move, Page, Placement }
@@ -62,25 +62,25 @@ pub fn Replay.new(policy: Policy) -> Replay {
 
 // Replays from the day's first event until midnight.
 pub fn Replay.run<E>(edit self, day: Day, visit: fn(Frame) fails E) {
-  var events_at = List.filled(day_minutes, List<Event>())
-  for timed in day.events { events_at[timed.at].push(timed.event) }
-
   first = day.events.first() else return
-  var times = List<Minute>()
-  for minute in first.at..day_minutes {
-    if minute % refresh_minutes == 0 or not events_at[minute].is_empty() { times.push(minute) }
-  }
-
-  for index, now in times {
-    @refresh(now, events_at[now])
+  var now = first.at, heard = 0
+  loop {
+    due = day.count_by(now)
+    news = day.events[heard..due]
+    next_event = day.events.get(due)?.at else day_minutes
+    next = min(next_event, now - now % refresh_minutes + refresh_minutes)
+    @refresh(now, news)
     visit(Frame {
       at: now,
-      minutes: (times.get(index + 1) else day_minutes) - now,
-      events: events_at[now],
+      minutes: next - now,
+      events: news.map(timed => timed.event),
       desk: @desk,
       old_side: @old_side.latest,
       new_side: @new_side.latest,
     })
+
+    heard = due
+    now = Minute.of(next) else return
   }
 }
 
@@ -93,11 +93,11 @@ pub fn Replay.trail(self, story: Str) -> Trail? {
   Trail { old_side: @old_side.legacy.history(story), new_side: @new_side.legacy.history(story) }
 }
 
-fn Replay.refresh(edit self, now: Minute, news: [Event]) {
-  for event in news {
-    @desk.apply(now, event)
-    @old_side.legacy.tell(now, event)
-    @new_side.legacy.tell(now, event)
+fn Replay.refresh(edit self, now: Minute, news: [TimedEvent]) {
+  for timed in news {
+    @desk.apply(timed.at, timed.event)
+    @old_side.legacy.tell(timed.at, timed.event)
+    @new_side.legacy.tell(timed.at, timed.event)
   }
 
   old_scores = @old_side.legacy.scores(@desk, now)
