@@ -1,6 +1,6 @@
 // What the newsdesk has said so far: which stories there are, and which of them are pinned,
 // breaking or withdrawn.
-import ./events { Event, Minute, Story }
+import ./events { Event, Minute, Story, TimedEvent }
 import ./layout { Slot, section_of }
 
 pub const breaking_minutes = 60
@@ -11,13 +11,27 @@ pub type Desk {
   pub readonly broke_at: Map<Text, Minute> = Map(),
   pub readonly withdrawn: Set<Text> = Set(),
   pub readonly pins: Map<Slot, Text> = Map(),
+  pub readonly heard: ProofOnly<List<TimedEvent>> = proof_only([]),
 }
+  // The stories that are withdrawn are just those whose withdrawal it has heard.
+  claim every timed in @heard {
+    if timed.event is :withdraw(story) { @withdrawn.has(story) }
+  }
+  claim every story in @withdrawn {
+    any timed in @heard { timed.event == :withdraw(story) }
+  }
+
   claim every story in @withdrawn { @stories.has(story) }
   claim every slot, story in @pins {
     not @withdrawn.has(story) and may_show(@stories, story, slot)
   }
   claim every a, first in @pins {
     every b, second in @pins { a == b or first != second }
+  }
+
+  // No pin or breaking news begins or ends unless it hears an event.
+  claim every pub method {
+    @heard != old @heard or (@pins == old @pins and @broke_at == old @broke_at)
   }
 
 // An event that no newsdesk could have sent.
@@ -86,6 +100,7 @@ spec fn ends_pin(event: Event, story: Str, slot: Slot, withdrawn: Set<Text>) -> 
 
 pub fn Desk.apply(edit self, now: Minute, event: Event) {
   require @mistake_in(event) is none
+  claim @heard == old @heard + [TimedEvent { at: now, event }]
 
   // A story is withdrawn from the moment that it's asked for, and for good.
   claim every name: Text {
@@ -121,24 +136,27 @@ pub fn Desk.apply(edit self, now: Minute, event: Event) {
         and @published_at.get(name) == (old @published_at).get(name))
   }
 
-  if @ignores(event) { return }
-  match event {
-    :publish(story) => {
-      @stories[story.name] = story
-      @published_at[story.name] = now
-    }
-    :readers(_, _) => {}  // These only matter to the scores.
-    :breaking(name) => @broke_at[name] = now
-    :pin(name, slot) => {
-      @unpin(name)
-      @pins[slot] = name
-    }
-    :unpin(name) => @unpin(name)
-    :withdraw(name) => {
-      @unpin(name)
-      _ = @withdrawn.add(name)
+  if not @ignores(event) {
+    match event {
+      :publish(story) => {
+        @stories[story.name] = story
+        @published_at[story.name] = now
+      }
+      :readers(_, _) => {}  // These only matter to the scores.
+      :breaking(name) => @broke_at[name] = now
+      :pin(name, slot) => {
+        @unpin(name)
+        @pins[slot] = name
+      }
+      :unpin(name) => @unpin(name)
+      :withdraw(name) => {
+        @unpin(name)
+        _ = @withdrawn.add(name)
+      }
     }
   }
+
+  @heard = proof_only(@heard + [TimedEvent { at: now, event }])
 }
 
 fn Desk.unpin(edit self, name: Str) { @pins.retain((_, pinned) => pinned != name) }

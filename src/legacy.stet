@@ -44,6 +44,8 @@ pub fn Legacy.history(self, story: Str) -> List<Spell> { @homepage.history(story
 
 // The old placement.
 pub fn Legacy.place(self, before: Page, desk: Desk, now: Minute) -> Placement {
+  claim if succeeds { has_nothing_withdrawn(result, desk) }
+
   filled = @homepage.fill(now)
   var placement = checked_seats(filled, desk, now)
   for slot, occupant in before.occupants {
@@ -55,6 +57,10 @@ pub fn Legacy.place(self, before: Page, desk: Desk, now: Minute) -> Placement {
   placement
 }
 
+pub spec fn has_nothing_withdrawn(placement: Placement, desk: Desk) -> Bool {
+  every _, seat in placement.seats { not desk.withdrawn.has(seat.story) }
+}
+
 table arrival(basis: Basis) -> Arrival {
   :pinned   => :pinned
   :breaking => :breaking
@@ -62,8 +68,12 @@ table arrival(basis: Basis) -> Arrival {
 }
 
 fn checked_seats(filled: Filled, desk: Desk, now: Minute) -> Placement {
+  claim if succeeds { has_nothing_withdrawn(result, desk) }
+
   var placement = Placement.empty()
   for entry in filled.slots {
+    invariant has_nothing_withdrawn(placement, desk)
+
     slot = layout.slot_named(entry.slot)
       else fail WrongAnswer { at: now, problem: "there's no slot {entry.slot}" }
     if not desk.is_live(entry.story) {

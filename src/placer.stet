@@ -25,14 +25,7 @@ pub fn place(
 ) -> Placement {
   proved require rules.keeps_nations_apart(before, desk)
   spec refresh = Refresh { before, desk, now, stay: policy.stay }
-  claim rules.shows_nothing_withdrawn(refresh, result)
-  claim rules.obeys_pins(refresh, result)
-  claim rules.keeps_to_sections(refresh, result)
-  claim rules.keeps_topic_limits(refresh, result)
-  claim rules.keeps_stays(refresh, result)
-  claim rules.shows_breaking_news(refresh, result)
-  claim rules.holds_breaking_news(refresh, result)
-  claim rules.puts_breaking_news_highest(refresh, result)
+  claim rules.keeps_all(refresh, result)
 
   // The rest are about the page that goes live, and don't use the Draft's rules.
   claim rules.keeps_nations_apart(before.after(result, now), desk)

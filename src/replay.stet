@@ -2,12 +2,12 @@
 import ./day { Day }
 import ./desk { Desk }
 import ./events { Event, Minute, TimedEvent, day_minutes }
-import ./layout { Edition }
+import ./layout { Edition, Slot }
 import ./legacy { Legacy }
 import ./page { Move, Page, Placement }
 import ./placer { Policy }
 import ./python { Score, Spell }
-import ./rules
+import ./rules { Refresh }
 
 // The page is refreshed this often, and also in each minute that has an event.
 const refresh_minutes = 10
@@ -50,6 +50,7 @@ fn Side.go_live(edit self, placement: Placement, take scores: Map<Text, Score>, 
 }
 
 pub type Replay { desk: Desk = Desk.new(), policy: Policy, old_side: Side, new_side: Side }
+  // A nation's slots on the new page show only that nation's stories.
   claim rules.keeps_nations_apart(@new_side.latest.page, @desk)
 
 pub fn Replay.new(policy: Policy) -> Replay {
@@ -60,28 +61,90 @@ pub fn Replay.new(policy: Policy) -> Replay {
   }
 }
 
-// Replays from the day's first event until midnight.
+// Replays from the day's first event until midnight. A Replay is for one day only.
 pub fn Replay.run<E>(edit self, day: Day, visit: fn(Frame) fails E) {
+  proved require @desk.heard.is_empty() and @new_side.latest.page.occupants.is_empty()
+
+  // The desk has heard the day's events so far, in order, and no other comes during the frame.
+  claim before show(frame, _) { has_heard_all_by(frame, day) }
+
+  // The new page keeps the rules, given that desk, the frame's time and the page in the last frame.
+  claim before show(frame, _) {
+    (last show(previous, _) returned _ and follows(previous.new_side.page, frame, old @policy))
+      or (not show called and follows(old @new_side.latest.page, frame, old @policy))
+  }
+
+  // The frames run from the first event to midnight with no gap, and last ten minutes at most.
+  claim before show(frame, _) {
+    1 <= frame.minutes <= 10
+      and ((last show(previous, _) returned _ and frame.at == previous.at + previous.minutes)
+        or (not show called and day.events.first()?.at == frame.at))
+  }
+
+  claim if succeeds and not day.events.is_empty() {
+    last show(frame, _) returned _ and frame.at + frame.minutes == 24 * 60
+  }
+
+  // On neither side is a story live in the minute that the day withdraws it, or in any later one.
+  claim before show(frame, _) {
+    every timed in day.events {
+      if timed.event is :withdraw(story) and timed.at < frame.at + frame.minutes {
+        is_off(frame.old_side.page, story) and is_off(frame.new_side.page, story)
+      }
+    }
+  }
+
   first = day.events.first() else return
   var now = first.at, heard = 0
   loop {
+    invariant heard <= day.events.size and @desk.heard == day.events[..heard]
+    invariant every timed in day.events[..heard] { timed.at <= now }
+    invariant @policy == old @policy
+    invariant (last show(previous, _) returned _
+        and identical(previous.new_side.page, @new_side.latest.page))
+      or (not show called and identical(@new_side.latest.page, old @new_side.latest.page))
+    invariant (last show(previous, _) returned _ and now == previous.at + previous.minutes)
+      or (not show called and now == first.at)
+
     due = day.count_by(now)
     news = day.events[heard..due]
     next_event = day.events.get(due)?.at else day_minutes
     next = min(next_event, now - now % refresh_minutes + refresh_minutes)
     @refresh(now, news)
-    visit(Frame {
-      at: now,
-      minutes: next - now,
-      events: news.map(timed => timed.event),
-      desk: @desk,
-      old_side: @old_side.latest,
-      new_side: @new_side.latest,
-    })
+    show(
+      Frame {
+        at: now,
+        minutes: next - now,
+        events: news.map(timed => timed.event),
+        desk: @desk,
+        old_side: @old_side.latest,
+        new_side: @new_side.latest,
+      },
+      visit,
+    )
 
     heard = due
     now = Minute.of(next) else return
   }
+}
+
+// Every frame goes through here, so that claims can name it.
+fn show<E>(frame: Frame, visit: fn(Frame) fails E) { visit(frame) }
+
+spec fn has_heard_all_by(frame: Frame, news_day: Day) -> Bool {
+  count = frame.desk.heard.size
+  frame.desk.heard.is_prefix_of(news_day.events) and every index, timed in news_day.events {
+    if index < count { timed.at <= frame.at } else { timed.at >= frame.at + frame.minutes }
+  }
+}
+
+spec fn follows(before: Page, frame: Frame, policy: Policy) -> Bool {
+  refresh = Refresh { before, desk: frame.desk, now: frame.at, stay: policy.stay }
+  rules.may_go_live(refresh, frame.new_side.page)
+}
+
+spec fn is_off(shown: Page, story: Str) -> Bool {
+  every slot: Slot { shown.story_in(slot) != story }
 }
 
 // Where a story has been on each side, as the Python module remembers it.
@@ -94,7 +157,24 @@ pub fn Replay.trail(self, story: Str) -> Trail? {
 }
 
 fn Replay.refresh(edit self, now: Minute, news: [TimedEvent]) {
-  for timed in news {
+  claim @policy == old @policy
+  claim if succeeds { @desk.heard == old @desk.heard + news }
+  claim if succeeds {
+    rules.may_go_live(
+      Refresh { before: old @new_side.latest.page, desk: @desk, now, stay: @policy.stay },
+      @new_side.latest.page,
+    )
+  }
+
+  claim if succeeds {
+    every story in @desk.withdrawn {
+      is_off(@old_side.latest.page, story) and is_off(@new_side.latest.page, story)
+    }
+  }
+
+  for index, timed in news {
+    invariant @desk.heard == old @desk.heard + news[..index]
+
     @desk.apply(timed.at, timed.event)
     @old_side.legacy.tell(timed.at, timed.event)
     @new_side.legacy.tell(timed.at, timed.event)

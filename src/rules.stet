@@ -10,6 +10,37 @@ pub type Stay = Int where 1 <= it <= day_minutes
 // The facts that a refresh starts from.
 pub data Refresh { before: read Page, desk: read Desk, now: Minute, stay: Stay }
 
+// Whether `shown` may be the page that goes live at this refresh.
+pub spec fn may_go_live(refresh: Refresh, shown: Page) -> Bool {
+  any next: Placement {
+    keeps_all(refresh, next) and is_page_of(refresh, next, shown)
+  }
+}
+
+pub spec fn keeps_all(refresh: Refresh, next: Placement) -> Bool {
+  opaque
+  shows_nothing_withdrawn(refresh, next)
+    and obeys_pins(refresh, next)
+    and keeps_to_sections(refresh, next)
+    and keeps_topic_limits(refresh, next)
+    and keeps_stays(refresh, next)
+    and shows_breaking_news(refresh, next)
+    and holds_breaking_news(refresh, next)
+    and puts_breaking_news_highest(refresh, next)
+}
+
+// The page has the placement's stories, and a stay starts just when a story comes to a slot.
+pub spec fn is_page_of(refresh: Refresh, next: Placement, shown: Page) -> Bool {
+  (every slot: Slot { shown.story_in(slot) == next.story_in(slot) })
+    and every slot, occupant in shown.occupants {
+      if refresh.before.story_in(slot) == occupant.story {
+        refresh.before.occupants.get(slot) == occupant
+      } else {
+        occupant.since == refresh.now
+      }
+    }
+}
+
 pub spec fn shows_nothing_withdrawn(refresh: Refresh, next: Placement) -> Bool {
   every slot: Slot {
     if next.story_in(slot) is some(story) { not refresh.desk.withdrawn.has(story) }
