@@ -1,13 +1,16 @@
 // Replays generated days through the real Python module and the new placer, and checks each page
-// against NOTES.md's rules. It keeps its own record of the desk and of stays, and it knows the
-// layout only by the slots' names.
+// against NOTES.md's rules.
 import random
 import ./day { Day }
-import ./events { Event, Minute, Story, Topic }
-import ./layout { Section, Slot, slot_name }
+import ./layout { Slot, slot_name }
 import ./placer { Policy }
 import ./python { Spell }
-import ./replay { Frame, Outcome, Replay }
+import ./record {
+  Record, Showing, others_on_topic, section_name, shown_after, slot_of, slots_in, story_in,
+  topic_limit,
+}
+import ./replay { Outcome, Replay }
+import ./events
 
 // A busy evening, with few topics and nations so that stories compete.
 pub fn random_day(seed: u64) -> Text {
@@ -36,81 +39,6 @@ pub fn random_day(seed: u64) -> Text {
   }
 
   text
-}
-
-type Record {
-  stories: Map<Text, Story> = Map(),
-  withdrawn: Set<Text> = Set(),
-  pinned_to: Map<Text, Slot> = Map(),
-  broke_at: Map<Text, Int> = Map(),
-  now: Int = 0,
-}
-
-fn Record.note(edit self, event: Event) {
-  match event {
-    :publish(story) => @stories[story.name] = story
-    :readers(_, _) => {}
-    :breaking(story) => @broke_at[story] = @now
-    :pin(story, slot) => if not @withdrawn.has(story) {
-      @pinned_to.retain((_, other) => other != slot)
-      @pinned_to[story] = slot
-    }
-    :unpin(story) => _ = @pinned_to.swap_remove(story)
-    :withdraw(story) => {
-      _ = @withdrawn.add(story)
-      _ = @pinned_to.swap_remove(story)
-    }
-  }
-}
-
-fn Record.is_breaking(self, story: Str) -> Bool {
-  @broke_at.get(story) is some(at) and @now - at < 60
-}
-
-fn Record.is_forced(self, story: Str) -> Bool { @pinned_to.has(story) or @is_breaking(story) }
-
-fn Record.section(self, story: Str) -> Str {
-  (@stories.get(story) else panic("published")).section.name
-}
-
-fn Record.topic(self, story: Str) -> Topic { (@stories.get(story) else panic("published")).topic }
-
-// Each slot's story, and when it came there.
-type Showing = Map<Slot, (Text, Int)>
-
-fn story_in(shown: Showing, slot: Slot) -> Str? { (try shown.get(slot)).0 }
-
-fn slot_of(shown: Showing, story: Str) -> Slot? {
-  layout.slots.first_where(slot => story_in(shown, slot) == story)
-}
-
-fn slots_in(section: Str) -> List<Slot> {
-  layout.slots.filter(slot => slot_name(slot).starts_with("{section}-"))
-}
-
-fn section_name(slot: Slot) -> Text { slot_name(slot).cut('-').0 }
-
-fn topic_limit(slot: Slot) -> Int {
-  if section_name(slot) == "uk" { 2 } else { 1 }
-}
-
-// How many of the section's other slots have the story's topic.
-fn others_on_topic(record: Record, shown: Showing, story: Str, slot: Slot) -> Int {
-  slots_in(section_name(slot)).count(
-    other => other != slot
-      and story_in(shown, other) is some(holder)
-      and record.topic(holder) == record.topic(story)
-  )
-}
-
-fn shown_after(before: Showing, outcome: Outcome, now: Minute) -> Showing {
-  var shown = Showing()
-  for slot, occupant in outcome.page.occupants {
-    since = if before.get(slot) is some((story, at)) and story == occupant.story { at } else { now }
-    shown[slot] = (occupant.story, since)
-  }
-
-  shown
 }
 
 // The rules that both sides keep.
@@ -225,9 +153,11 @@ fn check_moves(record: Record, before: Showing, shown: Showing, outcome: Outcome
 
 fn check_day(text: Str, policy: Policy) {
   var record = Record {}, old_page = Showing(), new_page = Showing(), replay = Replay.new(policy)
-  replay.run(Day.parse(text), frame => {
-    record.now = frame.at
-    for event in frame.events { record.note(event) }
+  news_day = Day.parse(text)
+  replay.run(news_day, frame => {
+    record.catch_up(news_day, frame.at)
+    expect frame.events
+      == news_day.events.filter(timed => timed.at == frame.at).map(timed => timed.event)
 
     old_next = shown_after(old_page, frame.old_side, frame.at)
     check_page(record, old_next)

@@ -1,0 +1,92 @@
+// The tests' own record of the desk and of stays, for checking a replay. It shares no code with the
+// program's, and it knows the layout only by the slots' names.
+import ./day { Day }
+import ./events { Event, Minute, Story, Topic }
+import ./layout { Slot, slot_name }
+import ./replay { Outcome }
+
+pub data Record {
+  stories: Map<Text, Story> = Map(),
+  withdrawn: Set<Text> = Set(),
+  pinned_to: Map<Text, Slot> = Map(),
+  broke_at: Map<Text, Int> = Map(),
+  now: Int = -1,
+}
+
+// Moves the clock on, and takes the events since it last moved straight from the day.
+pub fn Record.catch_up(edit self, news_day: Day, now: Int) {
+  for timed in news_day.events {
+    if @now < timed.at <= now { @note(timed.at, timed.event) }
+  }
+
+  @now = now
+}
+
+fn Record.note(edit self, at: Int, event: Event) {
+  match event {
+    :publish(story) => @stories[story.name] = story
+    :readers(_, _) => {}
+    :breaking(story) => @broke_at[story] = at
+    :pin(story, slot) => if not @withdrawn.has(story) {
+      @pinned_to.retain((_, other) => other != slot)
+      @pinned_to[story] = slot
+    }
+    :unpin(story) => _ = @pinned_to.swap_remove(story)
+    :withdraw(story) => {
+      _ = @withdrawn.add(story)
+      _ = @pinned_to.swap_remove(story)
+    }
+  }
+}
+
+pub fn Record.is_breaking(self, story: Str) -> Bool {
+  @broke_at.get(story) is some(at) and @now - at < 60
+}
+
+pub fn Record.is_forced(self, story: Str) -> Bool { @pinned_to.has(story) or @is_breaking(story) }
+
+pub fn Record.section(self, story: Str) -> Str {
+  (@stories.get(story) else panic("published")).section.name
+}
+
+pub fn Record.topic(self, story: Str) -> Topic {
+  (@stories.get(story) else panic("published")).topic
+}
+
+// Each slot's story, and when it came there.
+pub type Showing = Map<Slot, (Text, Int)>
+
+pub fn story_in(shown: Showing, slot: Slot) -> Str? { (try shown.get(slot)).0 }
+
+pub fn slot_of(shown: Showing, story: Str) -> Slot? {
+  layout.slots.first_where(slot => story_in(shown, slot) == story)
+}
+
+pub fn slots_in(section: Str) -> List<Slot> {
+  layout.slots.filter(slot => slot_name(slot).starts_with("{section}-"))
+}
+
+pub fn section_name(slot: Slot) -> Text { slot_name(slot).cut('-').0 }
+
+pub fn topic_limit(slot: Slot) -> Int {
+  if section_name(slot) == "uk" { 2 } else { 1 }
+}
+
+// How many of the section's other slots have the story's topic.
+pub fn others_on_topic(record: Record, shown: Showing, story: Str, slot: Slot) -> Int {
+  slots_in(section_name(slot)).count(
+    other => other != slot
+      and story_in(shown, other) is some(holder)
+      and record.topic(holder) == record.topic(story)
+  )
+}
+
+pub fn shown_after(before: Showing, outcome: Outcome, now: Minute) -> Showing {
+  var shown = Showing()
+  for slot, occupant in outcome.page.occupants {
+    since = if before.get(slot) is some((story, at)) and story == occupant.story { at } else { now }
+    shown[slot] = (occupant.story, since)
+  }
+
+  shown
+}
