@@ -6,36 +6,41 @@ import ./layout { Slot, slot_name }
 import ./placer { Policy }
 import ./python { Spell }
 import ./record {
-  Record, Showing, others_on_topic, section_name, shown_after, slot_of, slots_in, story_in,
+  Change, Record, Showing, others_on_topic, section_name, shown_after, slot_of, slots_in, story_in,
   topic_limit,
 }
 import ./replay { Outcome, Replay }
 import ./events
 
-// A busy evening, with few topics and nations so that stories compete.
+// A busy evening, with few topics and nations so that stories compete. It has bursts, in which
+// stories tie and events share a minute, and lulls, in which stays and breaking news run out.
 pub fn random_day(seed: u64) -> Text {
-  var rng = random.new(seed), text = "", sections = List<Str>(), minute = 19 * 60
+  var rng = random.new(seed), text = "", sections = List<Str>(), minute = 19 * 60 + rng.below(10)
   pace = rng.between(2, 9)
+  nations = ["england", "scotland", "wales", "ni"]
+  places = ["uk", "uk", "uk", nations[rng.below(4)], nations[rng.below(4)]]
+  var story = 0
   while minute < 24 * 60 {
-    story = rng.below(max(sections.size, 1))
-    kind = if sections.is_empty() { 0 } else { rng.below(14) }
+    if rng.below(3) > 0 { story = rng.below(max(sections.size, 1)) }
+    kind = if sections.is_empty() { 0 } else { rng.below(15) }
     line = match kind {
       0..=4 => {
-        section = ["uk", "uk", "uk", "wales", "ni"][rng.below(5)]
+        section = places[rng.below(5)]
         topic = ["sport", "world", "crime", "weather"][rng.below(4)]
+        story = sections.size
         sections.push(section)
-        "publish s{sections.size - 1} {section} {topic} {rng.between(1, 5)} Words"
+        "publish s{story} {section} {topic} {rng.between(1, 5)} Words"
       }
       5..=7 => "readers s{story} {rng.below(1 << rng.below(24))}"
       8 => "breaking s{story}"
       9 => "pin s{story} uk-{rng.between(1, 6)}"
       10 => "pin s{story} {sections[story]}-{rng.between(1, 2)}"
-      11..=12 => "unpin s{story}"
+      11..=13 => "unpin s{story}"
       else => "withdraw s{story}"
     }
 
     text.add("{events.clock(minute)} {line}\n")
-    minute += rng.below(pace)
+    minute += if rng.below(80) == 0 { rng.below(70) } else { rng.below(pace) }
   }
 
   text
@@ -62,32 +67,47 @@ fn check_page(record: Record, shown: Showing) {
   }
 }
 
-fn check_stays_and_topics(record: Record, before: Showing, shown: Showing, policy: Policy) {
-  for slot, (story, since) in before {
-    if story_in(shown, slot) == story or record.now - since >= policy.stay { continue }
-    is_taken = story_in(shown, slot) is some(rival) and record.is_forced(rival)
-    has_risen =
-      record.broke_at.get(story) == record.now and slot_of(shown, story) is some(to) and to < slot
-    expect record.withdrawn.has(story) or record.pinned_to.has(story) or is_taken or has_risen
+// A story keeps its slot for its stay, and for as long as it's breaking.
+fn check_stays(change: Change) {
+  Change { record, before, shown, .. } = change
+  for slot, (story, _) in before {
+    if story_in(shown, slot) == story { continue }
+    expect change.was_free(slot) or change.was_forced_out(slot)
+    if record.is_breaking(story) and not record.has_pin_on(slot) {
+      expect record.withdrawn.has(story)
+        or record.pinned_to.has(story)
+        or change.rose_as_it_broke(slot)
+    }
   }
+}
 
+// Only a pin or breaking news adds to a topic that's at its limit, or brings a story to another
+// section. Once a story is free to move, it can't stay where it is for either reason.
+fn check_topics_and_sections(change: Change) {
+  Change { record, before, shown, .. } = change
   for slot, (story, _) in shown {
-    if slot_of(before, story) is none and not record.is_forced(story) {
+    if record.is_forced(story) { continue }
+    if story_in(before, slot) == story and not change.was_free(slot) { continue }
+    expect section_name(slot) == record.section(story)
+    expect change.ahead_on_topic(shown, story, slot) < topic_limit(slot)
+
+    has_risen = slot == 0 and slot_of(before, story) is some(from) and change.was_free(from)
+    if story_in(before, slot) != story and not has_risen {
       expect others_on_topic(record, shown, story, slot) < topic_limit(slot)
-      expect section_name(slot) == record.section(story)
     }
   }
 }
 
 // No waiting story beats, by the margin, one whose slot it could have had.
-fn check_freshness(record: Record, shown: Showing, outcome: Outcome, policy: Policy) {
-  for story, score in outcome.scores {
+fn check_freshness(change: Change) {
+  Change { record, shown, .. } = change
+  for story, _ in change.outcome.scores {
     if slot_of(shown, story) is not none { continue }
     for slot in slots_in(record.section(story)) {
       (holder, since) = shown.get(slot) else continue
-      if record.now - since < policy.stay or record.is_forced(holder) { continue }
+      if record.now - since < change.policy.stay or record.is_forced(holder) { continue }
       if others_on_topic(record, shown, story, slot) >= topic_limit(slot) { continue }
-      expect Int(score) * 100 <= score_of(outcome, holder) * (100 + Int(policy.margin))
+      expect not change.beats(story, holder)
     }
   }
 }
@@ -167,8 +187,10 @@ fn check_day(text: Str, policy: Policy) {
     new_next = shown_after(new_page, frame.new_side, frame.at)
     check_page(record, new_next)
     check_moves(record, new_page, new_next, frame.new_side)
-    check_stays_and_topics(record, new_page, new_next, policy)
-    check_freshness(record, new_next, frame.new_side, policy)
+    change = Change { record, before: new_page, shown: new_next, outcome: frame.new_side, policy }
+    check_stays(change)
+    check_topics_and_sections(change)
+    check_freshness(change)
     new_page = new_next
   })
 

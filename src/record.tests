@@ -3,6 +3,7 @@
 import ./day { Day }
 import ./events { Event, Minute, Story, Topic }
 import ./layout { Slot, slot_name }
+import ./placer { Policy }
 import ./replay { Outcome }
 
 pub data Record {
@@ -44,6 +45,8 @@ pub fn Record.is_breaking(self, story: Str) -> Bool {
 }
 
 pub fn Record.is_forced(self, story: Str) -> Bool { @pinned_to.has(story) or @is_breaking(story) }
+
+pub fn Record.has_pin_on(self, slot: Slot) -> Bool { @pinned_to.any((_, to) => to == slot) }
 
 pub fn Record.section(self, story: Str) -> Str {
   (@stories.get(story) else panic("published")).section.name
@@ -89,4 +92,59 @@ pub fn shown_after(before: Showing, outcome: Outcome, now: Minute) -> Showing {
   }
 
   shown
+}
+
+// One side's page before and after a refresh.
+pub data Change {
+  record: read Record,
+  before: read Showing,
+  shown: read Showing,
+  outcome: read Outcome,
+  policy: Policy,
+}
+
+pub fn Change.score(self, story: Str) -> Int { @outcome.scores.get(story) else panic("it's live") }
+
+pub fn Change.beats(self, story: Str, rival: Str) -> Bool {
+  @score(story) * 100 > @score(rival) * (100 + Int(@policy.margin))
+}
+
+// Whether an editor or breaking news moved the story that was in a slot. This goes by the two pages
+// and the desk, and not by the reason that was given.
+pub fn Change.was_forced_out(self, slot: Slot) -> Bool {
+  story = story_in(@before, slot) else return false
+  successor = story_in(@shown, slot)
+  successor != story
+    and (@record.withdrawn.has(story)
+      or @record.pinned_to.has(story)
+      or (successor is some(rival) and @record.is_forced(rival))
+      or (@record.is_breaking(story) and slot_of(@shown, story) is some(to) and to < slot))
+}
+
+pub fn Change.rose_as_it_broke(self, from: Slot) -> Bool {
+  story_in(@before, from) is some(story)
+    and @record.broke_at.get(story) == @record.now
+    and slot_of(@shown, story) is some(to)
+    and to < from
+    and section_name(to) == section_name(from)
+}
+
+// Whether the story that was in a slot had finished its stay, and only scores had a say in its
+// fate.
+pub fn Change.was_free(self, slot: Slot) -> Bool {
+  @before.get(slot) is some((story, since))
+    and @record.now - since >= @policy.stay
+    and not @record.is_forced(story)
+    and not @was_forced_out(slot)
+}
+
+// How many other stories in that section of a page have the story's topic, and are pinned, are
+// breaking or score as well as it does.
+pub fn Change.ahead_on_topic(self, page: Showing, story: Str, slot: Slot) -> Int {
+  slots_in(section_name(slot)).count(
+    other => story_in(page, other) is some(holder)
+      and holder != story
+      and @record.topic(holder) == @record.topic(story)
+      and (@record.is_forced(holder) or @score(holder) >= @score(story))
+  )
 }
