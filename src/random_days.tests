@@ -2,14 +2,15 @@
 // against NOTES.md's rules.
 import random
 import ./day { Day }
-import ./layout { Slot, slot_name }
+import ./layout { slot_name }
 import ./placer { Policy }
 import ./python { Spell }
+import ./reasons
 import ./record {
   Change, Record, Showing, others_on_topic, section_name, shown_after, slot_of, slots_in, story_in,
   topic_limit,
 }
-import ./replay { Outcome, Replay }
+import ./replay { Replay }
 import ./events
 
 // A busy evening, with few topics and nations so that stories compete. It has bursts, in which
@@ -112,65 +113,6 @@ fn check_freshness(change: Change) {
   }
 }
 
-fn score_of(outcome: Outcome, story: Str) -> Int {
-  outcome.scores.get(story) else panic("it's live")
-}
-
-// The moves turn the page before into this one, and each reason is true.
-fn check_moves(record: Record, before: Showing, shown: Showing, outcome: Outcome) {
-  for story, _ in record.stories {
-    (from, to) = (slot_of(before, story), slot_of(shown, story))
-    listed = outcome.moves
-      .filter(move => move.story == story)
-      .map(move => (move.left?.slot, move.came?.slot))
-    expect if from == to { listed.is_empty() } else { listed == [(from, to)] }
-  }
-
-  for move in outcome.moves {
-    story = move.story
-    if move.came is some(came) {
-      expect match came.reason {
-        :pinned => record.pinned_to.get(story) == came.slot
-        :breaking => record.is_breaking(story)
-        :filled_gap => story_in(before, came.slot) is none
-          or outcome.moves.any(
-            other => other.left is some(left)
-              and left.slot == came.slot
-              and left.reason is not :outscored_by(_)
-          )
-        :outscored(rival) => story_in(before, came.slot) == rival
-          and score_of(outcome, story) > score_of(outcome, rival)
-        :sorted => not record.is_forced(story)
-        :stayed => false
-      }
-    }
-
-    left = move.left else continue
-    successor = story_in(shown, left.slot)
-    expect match left.reason {
-      :withdrawn => record.withdrawn.has(story)
-      :pinned_elsewhere => record.pinned_to.get(story) is some(to) and move.came?.slot == to
-      :lost_to_pin(rival) => successor == rival and record.pinned_to.has(rival)
-      :lost_to_breaking(rival) => successor == rival and record.is_breaking(rival)
-      :rose_as_breaking =>
-        record.is_breaking(story) and move.came is some(came) and came.slot < left.slot
-      :rose_to_lead => move.came?.slot == 0
-      :outscored_by(rival) =>
-        successor == rival and score_of(outcome, rival) > score_of(outcome, story)
-      :over_topic_limit => slots_in(section_name(left.slot)).count(
-        slot => [story_in(before, slot), story_in(shown, slot)].any(
-          seen => seen is some(other)
-            and other != story
-            and record.topic(other) == record.topic(story)
-        )
-      ) >= topic_limit(left.slot)
-      :pin_ended =>
-        not record.pinned_to.has(story) and section_name(left.slot) != record.section(story)
-      :sorted => not record.withdrawn.has(story) and not record.pinned_to.has(story)
-    }
-  }
-}
-
 fn check_day(text: Str, policy: Policy) {
   var record = Record {}, old_page = Showing(), new_page = Showing(), replay = Replay.new(policy)
   news_day = Day.parse(text)
@@ -181,16 +123,23 @@ fn check_day(text: Str, policy: Policy) {
 
     old_next = shown_after(old_page, frame.old_side, frame.at)
     check_page(record, old_next)
-    check_moves(record, old_page, old_next, frame.old_side)
+    reasons.check_old(Change {
+      record,
+      before: old_page,
+      shown: old_next,
+      outcome: frame.old_side,
+      policy,
+    })
+
     old_page = old_next
 
     new_next = shown_after(new_page, frame.new_side, frame.at)
     check_page(record, new_next)
-    check_moves(record, new_page, new_next, frame.new_side)
     change = Change { record, before: new_page, shown: new_next, outcome: frame.new_side, policy }
     check_stays(change)
     check_topics_and_sections(change)
     check_freshness(change)
+    reasons.check_new(change)
     new_page = new_next
   })
 

@@ -1,0 +1,181 @@
+// Checks that a refresh's moves turn the page before into this one, and that each reason is true.
+// random_days.tests runs these.
+import ./layout { Slot }
+import ./page { Came, Left, Move }
+import ./record {
+  Change, Showing, others_on_topic, section_name, slot_of, slots_in, story_in, topic_limit,
+}
+
+// What has to hold on either side.
+fn check_both(change: Change) {
+  Change { record, before, shown, outcome, .. } = change
+  for story, _ in record.stories {
+    (from, to) = (slot_of(before, story), slot_of(shown, story))
+    listed = outcome.moves
+      .filter(move => move.story == story)
+      .map(move => (move.left?.slot, move.came?.slot))
+    expect if from == to { listed.is_empty() } else { listed == [(from, to)] }
+  }
+
+  for move in outcome.moves {
+    story = move.story
+    if move.came is some(came) {
+      expect (came.reason is :pinned) == record.pinned_to.has(story)
+      expect (came.reason is :pinned | :breaking) == record.is_forced(story)
+    }
+
+    left = move.left else continue
+    expect before.get(left.slot) == (story, left.since)
+    expect (left.reason is :withdrawn) == record.withdrawn.has(story)
+    successor = story_in(shown, left.slot)
+    expect match left.reason {
+      :withdrawn => move.came is none
+      :pinned_elsewhere => record.pinned_to.get(story) is some(to) and move.came?.slot == to
+      :lost_to_pin(rival) => successor == rival and record.pinned_to.get(rival) == left.slot
+      :lost_to_breaking(rival) =>
+        successor == rival and record.is_breaking(rival) and not record.pinned_to.has(rival)
+      :rose_as_breaking =>
+        move.came is some(came) and came.reason is :breaking and came.slot < left.slot
+      :pin_ended =>
+        not change.was_forced_out(left.slot) and section_name(left.slot) != record.section(story)
+      :rose_to_lead | :outscored_by(_) | :over_topic_limit | :sorted =>
+        not change.was_forced_out(left.slot) and section_name(left.slot) == record.section(story)
+    }
+  }
+}
+
+pub fn check_old(change: Change) {
+  check_both(change)
+  for move in change.outcome.moves {
+    if move.came is some(came) and came.reason is not :pinned | :breaking {
+      expect came.reason is :sorted and is_in_sorted_place(change, move.story, came.slot)
+    }
+
+    left = move.left else continue
+    expect match left.reason {
+      :sorted => move.came is not none or is_outscored_everywhere(change, move.story)
+      :over_topic_limit => move.came is none and is_crowded_out(change, change.shown, move.story)
+      :rose_to_lead | :outscored_by(_) => false
+      else => true
+    }
+  }
+}
+
+// A story that the old module placed by its score is below every better one, and above every worse
+// one. A better one is off the page only if its topic is full.
+fn is_in_sorted_place(change: Change, story: Str, slot: Slot) -> Bool {
+  Change { record, shown, .. } = change
+  record.section(story) == section_name(slot)
+    and others_on_topic(record, shown, story, slot) < topic_limit(slot)
+    and change.outcome.scores.all((other, _) => {
+      if record.section(other) != record.section(story) or record.is_forced(other) { return true }
+      match slot_of(shown, other) {
+        some(above) if above < slot => change.score(other) >= change.score(story)
+        some(_) => change.score(other) <= change.score(story)
+        none => change.score(other) <= change.score(story) or is_crowded_out(change, shown, other)
+      }
+    })
+}
+
+fn is_outscored_everywhere(change: Change, story: Str) -> Bool {
+  slots_in(change.record.section(story)).all(
+    slot => story_in(change.shown, slot) is some(holder)
+      and (change.record.is_forced(holder) or change.score(holder) >= change.score(story))
+  )
+}
+
+fn is_crowded_out(change: Change, page: Showing, story: Str) -> Bool {
+  slot = slots_in(change.record.section(story))[0]
+  change.ahead_on_topic(page, story, slot) >= topic_limit(slot)
+}
+
+pub fn check_new(change: Change) {
+  check_both(change)
+  opening = before_the_contest(change)
+  check_lead(change, opening)
+  for move in change.outcome.moves {
+    if move.came is some(came) { expect is_true_arrival(change, opening, move.story, came) }
+    if move.left is some(left) { expect is_true_departure(change, opening, move, left) }
+  }
+}
+
+// The page once pins, breaking news and topic limits have had their way, but no score has won a
+// slot.
+fn before_the_contest(change: Change) -> Showing {
+  var page = copy change.before
+  for move in change.outcome.moves {
+    if move.left is some(left) and left.reason is not :rose_to_lead | :outscored_by(_) {
+      _ = page.swap_remove(left.slot)
+    }
+  }
+
+  for slot, showing in change.shown {
+    if change.record.is_forced(showing.0) { page[slot] = showing }
+  }
+
+  page
+}
+
+// The best story that's free to lead has the lead just if the lead was open and it won by the
+// margin. Of two that tie, the one published first is the best.
+fn check_lead(change: Change, opening: Showing) {
+  record = change.record
+  var best: Text? = none
+  for story, _ in record.stories {
+    if record.withdrawn.has(story) or record.section(story) != "uk" { continue }
+    is_free = match slot_of(opening, story) {
+      some(slot) => change.was_free(slot)
+      none => others_on_topic(record, opening, story, 0) < 2
+    }
+
+    if is_free and not (best is some(rival) and change.score(rival) >= change.score(story)) {
+      best = story
+    }
+  }
+
+  holder = story_in(opening, 0)
+  has_won = best is some(story)
+    and (holder is none
+      or (holder is some(rival) and change.was_free(0) and change.beats(story, rival)))
+  expect if has_won {
+    story_in(change.shown, 0) == best
+  } else {
+    story_in(change.shown, 0) == holder
+  }
+}
+
+fn is_true_arrival(change: Change, opening: Showing, story: Str, came: Came) -> Bool {
+  match came.reason {
+    :pinned | :breaking => true
+    :filled_gap => story_in(opening, came.slot) is none
+      or story_in(opening, came.slot) == story_in(change.shown, 0)
+    :outscored(rival) => story_in(opening, came.slot) == rival
+      and change.beats(story, rival)
+      and (came.slot == 0 or was_weakest(change, rival, story, came.slot))
+    :sorted | :stayed => false
+  }
+}
+
+// A newcomer passed over no gap and no weaker story, unless it could only replace its own topic.
+fn was_weakest(change: Change, rival: Str, newcomer: Str, slot: Slot) -> Bool {
+  Change { record, before, shown, .. } = change
+  topic = record.topic(newcomer)
+  slots_in(section_name(slot)).all(other => {
+    holder = story_in(shown, other) else return record.topic(rival) == topic
+    if story_in(before, other) != holder or not change.was_free(other) { return true }
+    is_weaker = (change.score(holder), -other) < (change.score(rival), -slot)
+    not is_weaker or (record.topic(rival) == topic and record.topic(holder) != topic)
+  })
+}
+
+fn is_true_departure(change: Change, opening: Showing, move: Move, left: Left) -> Bool {
+  match left.reason {
+    :rose_as_breaking => change.rose_as_it_broke(left.slot)
+    :rose_to_lead => move.came?.slot == 0  // check_lead says that it was the best.
+    :outscored_by(rival) =>
+      story_in(change.shown, left.slot) == rival and change.beats(rival, move.story)
+    :over_topic_limit => is_crowded_out(change, opening, move.story)
+    :sorted => false
+    else => true
+  }
+}
