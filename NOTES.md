@@ -29,4 +29,8 @@
 - Of two waiting stories with the same score, the one published first is preferred.
 - The report has an entry for each refresh with a move or an event other than `readers`. Pages that differ are printed side by side whenever either has changed, with the slots of the editions that differ.
 - `--edition` limits the moves, pages and totals to that edition's slots. The desk's events are all still shown.
+- A move counts for an edition if either of its slots is on that edition, and is judged as a whole.
+- A move is forced if the story is withdrawn or pinned, rises as breaking news, or loses its slot to a pin or breaking news. Ending a pin forces nothing. A return isn't a bounce if the leaving was forced, or if the story is pinned or breaking.
+- A needless move is counted as the first that fits of a stay cut short, a bounce and a shuffle.
+- The average age is over each minute of each filled slot, with a UK slot counted once, and is rounded down. A pair of differing pages is counted once, however long it lasts.
 - `--stay` also sets the stay by which the old side is judged.

@@ -1,6 +1,8 @@
 // These tests run the real main, and the real Python module, on a simulated machine.
 import system { FakeDisk, FakeEnv, FakeLog, FakeStdout }
 import ./python { Python }
+import ./random_days { random_day }
+import ./totals
 
 const short_day: [u8] = embed "../test/short-day.txt"
 const short_report: [u8] = embed "../test/short-day.out"
@@ -28,9 +30,16 @@ fn shadow(arguments: Str) -> u8 {
   main()
 }
 
-// Whether the output has all these lines, once each run of spaces is made one.
+// The output's lines, without the blank ones, and with each run of spaces made one.
+fn printed() -> List<Text> {
+  Stdout.out.utf8_lossy()
+    .lines()
+    .map(line => line.words().list().join(" "))
+    .filter(line => line != "")
+}
+
 fn has_printed(expected: [Str]) -> Bool {
-  lines = Stdout.out.lines().map(line => line.words().list().join(" "))
+  lines = printed()
   expected.all(wanted => lines.any(line => line == wanted))
 }
 
@@ -45,6 +54,27 @@ test "the invented day is replayed if no other is named" {
 test "--summary shows only the totals" {
   expect shadow("short --summary") == 0
   expect Stdout.out.starts_with("The day") and short_report.ends_with(Stdout.out)
+}
+
+fn check_totals(text: Str, policy: Policy, edition: Edition?) {
+  Fs.files["day"] = copy text.bytes
+  only = if edition is some(chosen) { "--edition {chosen.name}" } else { "" }
+  expect shadow("day --summary --stay {policy.stay} --margin {policy.margin} {only}") == 0
+  expect printed() == totals.summary(text, policy, edition)
+}
+
+test "a random day's totals agree with a count of its pages" (
+  seed: u64,
+  stay: u8,
+  margin: u8,
+  edition: Edition?,
+) {
+  set_time_limit(240s)
+  check_totals(random_day(seed), Policy { stay: 1 + Int(stay) % 45, margin: margin % 40 }, edition)
+}
+
+test "the invented day's totals agree with a count of its pages" {
+  check_totals(invented_day, Policy {}, each(none, :england, :scotland, :wales, :ni))
 }
 
 test "a difference in a nation's slots shows only that edition" {

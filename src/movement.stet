@@ -29,8 +29,9 @@ pub fn Judge.new(stay: Stay) -> Judge { Judge { stay } }
 
 // Pass this each of a side's moves in turn.
 pub fn Judge.judge(edit self, move: Move, now: Minute) -> Needless? {
-  last_exit = @exits.swap_remove(move.story)
+  last_exit = @exits.get(move.story)
   if move.left is some(left) {
+    _ = @exits.swap_remove(move.story)
     if is_forced(left.reason) { return none }
     @exits[move.story] = Exit { slot: left.slot, at: now }
     if now - left.since < @stay { return :cut_short(now - left.since) }

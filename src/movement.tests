@@ -41,6 +41,11 @@ test "coming back within the hour is a bounce" {
   expect verdict([(40, changes(0, 0, 1)), (70, changes(1, 40, 0))]) == :bounce(30)
 }
 
+test "going back to the last slot is a bounce, even after a time off the page" {
+  slot = each(0, 2)
+  expect verdict([(40, leaves(slot, 0)), (50, comes(4)), (80, changes(4, 50, slot))]) == :bounce(40)
+}
+
 test "it isn't a bounce if the leaving or the return was forced" {
   expect verdict([(40, leaves(2, 0, :lost_to_pin("b"))), (50, comes(2))]) is none
   expect verdict([(40, leaves(2, 0)), (50, comes(2, each(:pinned, :breaking)))]) is none
