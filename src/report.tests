@@ -1,39 +1,98 @@
 import ./day { Day }
 import ./random_days { random_day }
+import ./record { section_name }
 import ./replay { Replay }
 
-fn name_in(outcome: Outcome, slot: Slot) -> Text { outcome.page.story_in(slot) else "(empty)" }
-
-// Checks what one refresh added to the timeline. `last` has both sides' stories at the one before.
-fn check_entry(entry: Str, frame: Frame, edit last: List<(Text, Text)>) {
-  rows = entry.lines().map(line => line.words().list())
-  for (label, moves) in [("old:", frame.old_side.moves[..]), ("new:", frame.new_side.moves[..])] {
-    listed = rows.filter(row => row.first() == label)
-    expect listed.map(row => "{row[1]}") == moves.map(move => move.story)
-
-    // The label, the story and the route are five words, and the reason comes next.
-    expect listed.all(row => row.size > 5 and row[5] != "[needless:")
-  }
-
-  pairs = layout.slots.map(slot => (name_in(frame.old_side, slot), name_in(frame.new_side, slot)))
-  if pairs == last { return }
-  last = pairs
-  marked = rows.filter(row => row.first() == "*")
-  expect marked.size == pairs.count(((was, becomes)) => was != becomes)
-  for slot in layout.slots {
-    (was, becomes) = pairs[slot]
-    if was == becomes { continue }
-    expect marked.any(row => row[1] == slot_name(slot) and row[2] == was and row[3..].has(becomes))
-  }
+fn is_on(editions: [Edition], slot: Slot?) -> Bool {
+  slot is some(known)
+    and (section_name(known) == "uk"
+      or editions.any(edition => edition.name == section_name(known)))
 }
 
-test "every differing page of a random day is shown, and every move has a reason" (seed: u64) {
+fn squeezed(text: Str) -> List<Text> { text.lines().map(line => line.words().list().join(" ")) }
+
+// Checks that an entry lists just the moves on these editions, each with its route and its reason.
+// Returns how many are marked as needless.
+fn check_moves(entry: [Text], label: Str, outcome: Outcome, editions: [Edition]) -> Int {
+  listed = entry.filter(line => line.starts_with(label))
+  expected = outcome.moves
+    .filter(move => is_on(editions, move.left?.slot) or is_on(editions, move.came?.slot))
+    .map(move => {
+      reason = wording.reason(move, outcome.scores)
+      expect not reason.is_blank()
+      "{label} {move.story} {wording.route(move)} {reason}"
+    })
+
+  expect listed.map(line => "{line.cut_text(" [needless: ").0}") == expected
+  listed.count(line => line.contains(" [needless: "))
+}
+
+fn column(outcome: Outcome, slot: Slot, now: Minute) -> Text {
+  occupant = outcome.page.occupants.get(slot) else return "(empty)"
+  score = outcome.scores.get(occupant.story) else panic("it's live")
+  "{occupant.story} {score} {now - occupant.since} min"
+}
+
+// Both sides' stories in each slot of these editions.
+fn pairs(frame: Frame, editions: [Edition]) -> List<(Text, Text)> {
+  layout.slots
+    .filter(slot => is_on(editions, slot))
+    .map(
+      slot => (
+        "{frame.old_side.page.story_in(slot) else ""}",
+        "{frame.new_side.page.story_in(slot) else ""}",
+      )
+    )
+}
+
+// Checks that an entry has a row for each slot of the editions that differ, and no other row.
+fn check_pages(entry: [Text], frame: Frame, editions: [Edition]) {
+  differing = editions.filter(edition => pairs(frame, [edition]).any(pair => pair.0 != pair.1))
+  heading = match differing.size {
+    0 => "the pages agree"
+    4 => "the pages differ in every edition"
+    else => "the pages differ in {differing.map(edition => edition.title).join(", ")}"
+  }
+
+  expect entry.first() == "{clock(frame.at)} {heading}"
+  expected = layout.slots
+    .filter(slot => not differing.is_empty() and is_on(differing, slot))
+    .map(slot => {
+      mark = if frame.old_side.page.story_in(slot) == frame.new_side.page.story_in(slot) {
+        ""
+      } else {
+        "* "
+      }
+
+      "{mark}{slot_name(slot)} {column(frame.old_side, slot, frame.at)} {column(frame.new_side, slot, frame.at)}"
+    })
+
+  expect entry.filter(line => layout.slot_named(line.trim_prefix("* ").cut(' ').0) is not none)
+    == expected
+}
+
+test "every differing page of a random day is shown, and every move has its reason" (
+  seed: u64,
+  only: Edition?,
+) {
   set_time_limit(120s)
-  var report = Report.new(Policy {}, Edition.all), both_sides = Replay.new(Policy {})
-  var last = List<(Text, Text)>()
+  editions = Edition.all.filter(edition => only is none or only == edition)
+  var report = Report.new(Policy {}, editions), both_sides = Replay.new(Policy {})
+  var last = List<(Text, Text)>(), old_needless = 0, new_needless = 0
   both_sides.run(Day.parse(random_day(seed)), frame => {
     start = report.timeline.size
     report.add(frame)
-    check_entry(report.timeline[start..], frame, edit last)
+    entry = squeezed(report.timeline[start..])
+    old_needless += check_moves(entry, "old:", frame.old_side, editions)
+    new_needless += check_moves(entry, "new:", frame.new_side, editions)
+    expect entry.count(line => line.starts_with("desk: "))
+      == frame.events.count(event => event is not :readers(_, _))
+
+    shown = pairs(frame, editions)
+    if shown != last { check_pages(entry, frame, editions) }
+    last = shown
   })
+
+  // The moves that are marked add up to the summary's figures.
+  expect squeezed(report.summary()).has("Needless moves {old_needless} {new_needless}")
 }

@@ -19,10 +19,19 @@ test "each move is explained" {
   expect said(:sorted, :sorted) == "uk-3 -> wales-1: re-sorted, with a score of 200"
   expect said(:pinned_elsewhere, :pinned) == "uk-3 -> wales-1: pinned by an editor"
   expect said(none, :breaking) == "off -> wales-1: breaking news"
+  expect said(:rose_as_breaking, :breaking) == "uk-3 -> wales-1: breaking news"
+  expect said(:rose_to_lead, :outscored("c"))
+    .ends_with(": the best story free to lead; outscores c, 200 to 100")
   expect said(:outscored_by("b"), :outscored("c"))
     == "uk-3 -> wales-1: outscored by b, 300 to 200; outscores c, 200 to 100"
   expect said(:pin_ended, :filled_gap)
     == "uk-3 -> wales-1: no longer pinned to a UK slot; fills an empty slot, with a score of 200"
+}
+
+test needless {
+  :cut_short(7) => "needless: stay cut short at 7 min"
+  :bounce(12)   => "needless: back after 12 min"
+  :shuffle      => "needless: a shuffle"
 }
 
 test "a headline can't send codes to the terminal" {
