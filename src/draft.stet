@@ -15,6 +15,7 @@ pub type Draft { pub readonly refresh: Refresh, pub readonly placement: Placemen
   claim rules.shows_breaking_news(@refresh, @placement)
   claim rules.holds_breaking_news(@refresh, @placement)
   claim rules.puts_breaking_news_highest(@refresh, @placement)
+  claim rules.explains_departures(@refresh, @placement)
 
 // Starts from the page before, and makes the moves that editors and breaking news demand.
 pub fn Draft.start(refresh: Refresh) -> Draft {
@@ -43,6 +44,7 @@ spec fn keeps_editors_rules(refresh: Refresh, next: Placement) -> Bool {
     and rules.keeps_stays(refresh, next)
     and rules.holds_breaking_news(refresh, next)
     and rules.puts_breaking_news_highest(refresh, next)
+    and rules.explains_departures(refresh, next)
 }
 
 spec fn has_only_forced_arrivals(refresh: Refresh, next: Placement) -> Bool {
@@ -68,6 +70,13 @@ fn edited(refresh: Refresh) -> Placement {
         }
     }
 
+    invariant every other, was in refresh.before.occupants {
+      _rest.has(other)
+        or placement.departures.get(other) == editors_removal(refresh.desk, other, was.story)
+    }
+
+    invariant every other, _ in placement.departures { not _rest.has(other) }
+
     if editors_removal(refresh.desk, slot, occupant.story) is some(reason) {
       placement.vacate(slot, reason)
     }
@@ -81,6 +90,10 @@ fn edited(refresh: Refresh) -> Placement {
         } else {
           left_alone(refresh, other)
         }
+    }
+
+    invariant every other, was in refresh.before.occupants {
+      placement.departures.get(other) == editors_removal(refresh.desk, other, was.story)
     }
 
     if placement.slot_of(story) is none { placement.seat(slot, story, :pinned) }
@@ -178,7 +191,7 @@ pub fn Draft.fits_topic_limit(self, story: Str, slot: Slot) -> Bool {
 }
 
 pub fn Draft.release(edit self, slot: Slot, reason: Departure) {
-  proved require @is_open(slot)
+  proved require @is_open(slot) and reason is :over_topic_limit | :pin_ended
 
   @placement.vacate(slot, reason)
 }

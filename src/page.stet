@@ -58,6 +58,7 @@ pub fn Placement.empty() -> Placement { Placement {} }
 // The placement that would leave a page as it is.
 pub fn Placement.keeping(page: Page) -> Placement {
   claim every slot: Slot { result.story_in(slot) == page.story_in(slot) }
+  claim result.departures.is_empty()
 
   var seats = Map<Slot, Seat>()
   for slot, occupant in page.occupants {

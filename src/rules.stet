@@ -2,7 +2,7 @@
 import ./desk { Desk }
 import ./events { Minute, day_minutes }
 import ./layout { Slot, lead, section_of }
-import ./page { Page, Placement }
+import ./page { Departure, Occupant, Page, Placement }
 
 // A minimum stay, in minutes.
 pub type Stay = Int where 1 <= it <= day_minutes
@@ -27,6 +27,7 @@ pub spec fn keeps_all(refresh: Refresh, next: Placement) -> Bool {
     and shows_breaking_news(refresh, next)
     and holds_breaking_news(refresh, next)
     and puts_breaking_news_highest(refresh, next)
+    and explains_departures(refresh, next)
 }
 
 // The page has the placement's stories, and a stay starts just when a story comes to a slot.
@@ -189,6 +190,39 @@ pub spec fn is_shown_if_breaking(refresh: Refresh, next: Placement, story: Str) 
     }
   } else {
     true
+  }
+}
+
+// Each story that leaves a slot has a reason. If that blames an editor or breaking news, it's true,
+// so a needless move can't pass for a forced one. Any other is given only once the stay is over.
+pub spec fn explains_departures(refresh: Refresh, next: Placement) -> Bool {
+  every slot, occupant in refresh.before.occupants {
+    next.story_in(slot) == occupant.story
+      or (next.departures.get(slot) is some(reason)
+        and fits_the_facts(refresh, next, slot, occupant, reason))
+  }
+}
+
+spec fn fits_the_facts(
+  refresh: Refresh,
+  next: Placement,
+  slot: Slot,
+  occupant: Occupant,
+  reason: Departure,
+) -> Bool {
+  story = occupant.story
+  match reason {
+    :withdrawn => refresh.desk.withdrawn.has(story)
+    :pinned_elsewhere => refresh.desk.is_pinned(story)
+    :lost_to_pin(rival) => refresh.desk.pins.get(slot) == rival
+    :lost_to_breaking(rival) =>
+      next.story_in(slot) == rival and refresh.desk.is_breaking(rival, refresh.now)
+    :rose_as_breaking => any to: Slot {
+      next.story_in(to) == story and may_rise(refresh, story, slot, to)
+    }
+    :rose_to_lead | :outscored_by(_) | :over_topic_limit | :pin_ended =>
+      refresh.now >= occupant.since + refresh.stay
+    :sorted => false
   }
 }
 
