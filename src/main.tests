@@ -90,6 +90,23 @@ test "--edition leaves out other nations' moves" {
   expect not Stdout.out.contains("wales-1") and not Stdout.out.contains("Wales")
 }
 
+test "--edition doesn't change how a move is judged" {
+  Fs.files["day"] = concat([
+    "23:00 publish a wales sport 1 A\n23:05 publish b wales sport 5 B\n",
+    "23:10 pin a uk-1\n23:15 withdraw b\n23:20 unpin a\n",
+  ])
+
+  // It goes back to wales-1, which it left in a move that Scotland's edition doesn't show.
+  expect shadow("day --stay 1 --edition scotland") == 0
+    and has_printed(["Moves 2 2", "bounces 1 1"])
+}
+
+test "breaking news about a withdrawn story is reported, and has no effect" {
+  Fs.files["day"] = concat(["23:00 publish a uk world 3 A\n23:01 withdraw a\n23:02 breaking a\n"])
+  expect shadow("day") == 0
+  expect has_printed(["desk: a is breaking news, but it has been withdrawn", "Moves 2 2"])
+}
+
 test "breaking news that takes an unpinned story's slot forces its move, on both sides" {
   expect shadow("unpinned") == 0 and has_printed(["Moves 3 3", "Needless moves 0 0"])
   expect Stdout.out.utf8()?.count("displaced by breaking news, fire") == 2

@@ -220,6 +220,16 @@ test "when pins put a topic over its limit, the weakest goes as its stay ends" {
   expect rig.at(60) == "a b c d poll e" and rig.departures.get(5) == :over_topic_limit
 }
 
+test "of two stories that tie when their topic is over its limit, the later one goes" {
+  var rig = Rig {}
+  rig.publish("early", "uk sport", 200)
+  rig.publish("late", "uk sport", 200)
+  rig.publish("pinned", "uk sport", 1)
+  _ = rig.at(0)
+  rig.tell("pin pinned uk-3")
+  expect rig.at(30) == "early - pinned - - -"
+}
+
 test "an unpinned story finishes its stay in a UK slot before it goes back to its nation" {
   var rig = full_page()
   rig.publish("welsh", "wales weather", 900)
@@ -229,6 +239,16 @@ test "an unpinned story finishes its stay in a UK slot before it goes back to it
   expect rig.at(30) == "a b c d e welsh" and rig.show(:wales) == "- -"
   expect rig.at(31) == "a b c d e f" and rig.show(:wales) == "welsh -"
   expect rig.departures.get(5) == :pin_ended
+}
+
+test "a story that goes home after its pin waits if its topic has the nation's slot" {
+  var rig = full_page()
+  rig.publish("rugby", "wales sport", 300)
+  rig.publish("darts", "wales sport", 200)
+  rig.tell("pin darts uk-6")
+  _ = rig.at(1)
+  rig.tell("unpin darts")
+  expect rig.at(31) == "a b c d e f" and rig.show(:wales) == "rugby -"
 }
 
 test "the best story rises to the lead, and nothing between them moves" {
