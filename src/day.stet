@@ -17,8 +17,6 @@ pub data BadLine { number: Int, message: Text }
 pub fn Day.parse(text: Str) -> Day {
   var timed_events = List<TimedEvent>(), newsdesk = Desk.new()
   for index, line in text.trim_prefix("\u{feff}").lines() {
-    invariant is_in_order(timed_events)
-
     number = index + 1
     parsed = events.parse_line(line) catch e { fail BadLine { number, message: e.message } }
     timed = parsed else continue

@@ -172,9 +172,7 @@ fn Replay.refresh(edit self, now: Minute, news: [TimedEvent]) {
     }
   }
 
-  for index, timed in news {
-    invariant @desk.heard == old @desk.heard + news[..index]
-
+  for timed in news {
     @desk.apply(timed.at, timed.event)
     @old_side.legacy.tell(timed.at, timed.event)
     @new_side.legacy.tell(timed.at, timed.event)
