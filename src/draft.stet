@@ -173,6 +173,8 @@ pub fn Draft.topic_slots(self, story: Str, slot: Slot) -> List<Slot> {
     result.has(other) == rules.shares_topic(@refresh.desk, @placement, story, slot, other)
   }
 
+  claim result.size < 2 or result[0] < result[1]
+
   desk = @refresh.desk
   section_of(slot)
     .slots()
@@ -185,9 +187,18 @@ pub fn Draft.topic_slots(self, story: Str, slot: Slot) -> List<Slot> {
 
 // Whether a waiting story could take this slot without its topic being over the limit.
 pub fn Draft.fits_topic_limit(self, story: Str, slot: Slot) -> Bool {
-  claim if result { rules.has_room(@refresh.desk, @placement, story, slot) }
+  claim result == rules.has_room(@refresh.desk, @placement, story, slot)
 
-  @topic_slots(story, slot).size < section_of(slot).topic_limit
+  others = @topic_slots(story, slot)
+  prove if others.size > 0 {
+    rules.shares_topic(@refresh.desk, @placement, story, slot, others[0])
+  }
+
+  prove if others.size > 1 {
+    others[0] != others[1] and rules.shares_topic(@refresh.desk, @placement, story, slot, others[1])
+  }
+
+  others.size < section_of(slot).topic_limit
 }
 
 pub fn Draft.release(edit self, slot: Slot, reason: Departure) {
