@@ -66,17 +66,31 @@ A day is a UTF-8 file with an event on each line, in order of time. A line that 
 `publish` takes a name (a to z, digits and hyphens), a section (uk, england, scotland, wales or ni), a topic (politics, business, health, world, weather, crime, science, culture or sport), a priority from 1 to 5 (the highest) and a headline. `readers` says how many are reading the story now.
 
 ## What's proved
-These hold for each page that the new placement makes, whatever scores Python gives it:
+These hold for every page that the new side shows, all through any day, whatever scores Python gives it. src/rules.stet states them.
 - No story is in two slots, so none appears twice on any edition.
-- No withdrawn story is on it, even one that was pinned.
-- A story keeps its slot until its minimum stay ends, unless it's withdrawn, an editor pins it elsewhere or pins another story there, breaking news takes the slot, or it rises as breaking news itself.
+- No story is on it from the minute that the day withdraws it, even one that was pinned.
+- A story keeps its slot until its minimum stay ends, unless it's withdrawn, an editor pins it elsewhere or pins another story there, breaking news takes the slot, or it rises in the minute when it breaks.
 - Each story that's pinned is in the slot that it's pinned to.
-- A breaking story that hasn't been withdrawn is on it, unless pins and other breaking news hold every slot of its section.
+- A breaking story that hasn't been withdrawn is on it, unless pins and other breaking news hold every slot of its section. Pins aside, it comes to the highest slot that they don't hold. Once it's on the page, it moves during its hour only for a pin or a withdrawal, or to rise in the minute when it breaks.
+- A nation's slots show only that nation's stories, and a story comes to a slot outside its section only by a pin.
+- A story that comes to a slot without a pin or breaking news leaves its topic within the limit. The exception is a rise to the lead from another UK slot, which adds nothing to the topic.
+- Each story that leaves a slot is given a reason. A reason that names a withdrawal, a pin or breaking news is true, and any other is given only after the stay.
 
-The record of the newsdesk that those rely on is proved in part. A withdrawal is recorded at once and for good. A pin or breaking news is recorded at once unless the story is withdrawn, but how long each is kept is only tested. Nothing is withdrawn, pinned or breaking without its event.
+Those rely on the desk and the replay, of which this is proved:
+- A withdrawal is recorded at once and for good. A pin or breaking news is recorded at once unless the story is withdrawn. Nothing is withdrawn, pinned or breaking without its event.
+- A pin lasts just until its story is unpinned, withdrawn or pinned elsewhere, or another story's pin takes the slot. A story is breaking for an hour from its latest `breaking`. Its section and topic never change.
+- The page is refreshed at each event and at least every ten minutes, from the first event until midnight. Each refresh starts from the page of the one before, with a desk that has heard all the events so far, in order, and no others.
+
+The proofs start from a day that has been read, and stop at the pages and reasons that the replay works out. They take the table of which slot is in which section as given. They don't say that Python answers or that a run finishes, and a page with nothing on it but pins and breaking news would meet them.
 
 **Checked on every refresh:** Python scores every live story, and the old page has no withdrawn story and none twice. Otherwise the replay stops.
 
-**Only tested:** that the replay hands each event, the time and the last page to the placement; topic limits and nations' slots; that better stories do get on the page; the reasons; which moves are needless; reading a day; the report; and all of the Python. The invented day and random ones are run through the real module, and each page and reason is checked against a separate statement of the rules.
+**Only tested:**
+- That better stories do get on the page, in the slots described above, and that a story leaves once it's free to if its topic is over the limit or its pin to a UK slot has ended.
+- The new side's other reasons, all of the old side's, and the list of moves that's made from them.
+- Which moves are needless, the totals, and what's printed.
+- Reading a day and the options, the layout, what Python is told, and all of the Python.
+
+For those, the invented day and random ones are run through the real module. Each page and reason is checked against a separate statement of the rules, and each figure of the summary against a separate count of the pages. A random day's moves and differing pages are also checked as they're printed. The printed figures and pages are tried with and without `--edition`.
 
 The invented day takes a fraction of a second. A day of 20,000 stories with a refresh in every minute takes over three minutes, nearly all of it in Python's scoring.
