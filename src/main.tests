@@ -107,6 +107,18 @@ test "breaking news about a withdrawn story is reported, and has no effect" {
   expect has_printed(["desk: a is breaking news, but it has been withdrawn", "Moves 2 2"])
 }
 
+test "a pin that's followed by a withdrawal in the same minute isn't reported as too late" {
+  Fs.files["day"] = concat([
+    "23:00 publish a uk world 1 A\n23:00 publish b uk crime 5 B\n23:00 pin a uk-1\n",
+    "23:10 pin b uk-1\n23:10 withdraw b\n23:10 pin b uk-2\n",
+  ])
+  expect shadow("day") == 0
+  expect has_printed([
+    "desk: b is pinned to uk-1",
+    "desk: b is pinned to uk-2, but it has been withdrawn",
+  ])
+}
+
 test "breaking news that takes an unpinned story's slot forces its move, on both sides" {
   expect shadow("unpinned") == 0 and has_printed(["Moves 3 3", "Needless moves 0 0"])
   expect Stdout.out.utf8()?.count("displaced by breaking news, fire") == 2
