@@ -27,6 +27,21 @@ fn check_moves(entry: [Text], label: Str, outcome: Outcome, editions: [Edition])
   listed.count(line => line.contains(" [needless: "))
 }
 
+// The desk's lines for one minute. A pin or breaking news comes too late just if its story's
+// withdrawal is further up the day's file.
+fn desk_lines(news_day: Day, now: Minute) -> List<Text> {
+  var lines = List<Text>()
+  for index, timed in news_day.events {
+    if timed.at != now or timed.event is :readers(_, _) { continue }
+    is_late = timed.event is :pin(story, _) | :breaking(story)
+      and news_day.events[..index].any(earlier => earlier.event == :withdraw(story))
+    remark = if is_late { ", but it has been withdrawn" } else { "" }
+    lines.push("desk: {wording.event(timed.event)}{remark}")
+  }
+
+  lines
+}
+
 fn column(outcome: Outcome, slot: Slot, now: Minute) -> Text {
   occupant = outcome.page.occupants.get(slot) else return "(empty)"
   score = outcome.scores.get(occupant.story) else panic("it's live")
@@ -79,14 +94,14 @@ test "every differing page of a random day is shown, and every move has its reas
   editions = Edition.all.filter(edition => only is none or only == edition)
   var report = Report.new(Policy {}, editions), both_sides = Replay.new(Policy {})
   var last = List<(Text, Text)>(), old_needless = 0, new_needless = 0
-  both_sides.run(Day.parse(random_day(seed)), frame => {
+  news_day = Day.parse(random_day(seed))
+  both_sides.run(news_day, frame => {
     start = report.timeline.size
     report.add(frame)
     entry = squeezed(report.timeline[start..])
     old_needless += check_moves(entry, "old:", frame.old_side, editions)
     new_needless += check_moves(entry, "new:", frame.new_side, editions)
-    expect entry.count(line => line.starts_with("desk: "))
-      == frame.events.count(event => event is not :readers(_, _))
+    expect entry.filter(line => line.starts_with("desk: ")) == desk_lines(news_day, frame.at)
 
     shown = pairs(frame, editions)
     if shown != last { check_pages(entry, frame, editions) }
