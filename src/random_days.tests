@@ -118,7 +118,7 @@ fn check_day(text: Str, policy: Policy) {
   news_day = Day.parse(text)
   replay.run(news_day, frame => {
     record.catch_up(news_day, frame.at)
-    expect frame.events
+    expect frame.events.map(heard => heard.event)
       == news_day.events.filter(timed => timed.at == frame.at).map(timed => timed.event)
 
     old_next = shown_after(old_page, frame.old_side, frame.at)

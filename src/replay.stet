@@ -19,11 +19,14 @@ pub data Outcome {
   scores: Map<Text, Score> = Map(),
 }
 
+// An event, and whether its story had been withdrawn by the time that the desk heard it.
+pub data Heard { event: Event, was_ignored: Bool }
+
 // Both sides' pages, which are live for `minutes` from `at`.
 pub data Frame {
   at: Minute,
   minutes: Int,
-  events: [Event],
+  events: [Heard],
   desk: read Desk,
   old_side: read Outcome,
   new_side: read Outcome,
@@ -110,12 +113,12 @@ pub fn Replay.run<E>(edit self, day: Day, visit: fn(Frame) fails E) {
     news = day.events[heard..due]
     next_event = day.events.get(due)?.at else day_minutes
     next = min(next_event, now - now % refresh_minutes + refresh_minutes)
-    @refresh(now, news)
+    latest = @refresh(now, news)
     show(
       Frame {
         at: now,
         minutes: next - now,
-        events: news.map(timed => timed.event),
+        events: latest,
         desk: @desk,
         old_side: @old_side.latest,
         new_side: @new_side.latest,
@@ -156,7 +159,7 @@ pub fn Replay.trail(self, story: Str) -> Trail? {
   Trail { old_side: @old_side.legacy.history(story), new_side: @new_side.legacy.history(story) }
 }
 
-fn Replay.refresh(edit self, now: Minute, news: [TimedEvent]) {
+fn Replay.refresh(edit self, now: Minute, news: [TimedEvent]) -> List<Heard> {
   claim @policy == old @policy
   claim if succeeds { @desk.heard == old @desk.heard + news }
   claim if succeeds {
@@ -172,7 +175,9 @@ fn Replay.refresh(edit self, now: Minute, news: [TimedEvent]) {
     }
   }
 
+  var heard = List<Heard>()
   for timed in news {
+    heard.push(Heard { event: timed.event, was_ignored: @desk.ignores(timed.event) })
     @desk.apply(timed.at, timed.event)
     @old_side.legacy.tell(timed.at, timed.event)
     @new_side.legacy.tell(timed.at, timed.event)
@@ -183,4 +188,5 @@ fn Replay.refresh(edit self, now: Minute, news: [TimedEvent]) {
 
   scores = @new_side.legacy.scores(@desk, now)
   @new_side.go_live(placer.place(@new_side.latest.page, @desk, scores, now, @policy), scores, now)
+  heard
 }

@@ -49,14 +49,14 @@ pub fn Report.add(edit self, frame: Frame) {
   move_rows =
     @old_side.add(frame, frame.old_side, slots) + @new_side.add(frame, frame.new_side, slots)
   differing = @count_differences(frame)
-  news = frame.events.filter(event => event is not :readers(_, _))
+  news = frame.events.filter(heard => heard.event is not :readers(_, _))
   if news.is_empty() and move_rows.is_empty() { return }
 
   @timeline += "{clock(frame.at)}  {heading(differing, not move_rows.is_empty())}\n"
-  for event in news {
-    is_void = event is :pin(_, _) | :breaking(_) and frame.desk.ignores(event)
+  for heard in news {
+    is_void = heard.was_ignored and heard.event is :pin(_, _) | :breaking(_)
     remark = if is_void { ", but it has been withdrawn" } else { "" }
-    @timeline += "  desk: {wording.event(event)}{remark}\n"
+    @timeline += "  desk: {wording.event(heard.event)}{remark}\n"
   }
 
   @timeline += indented(unicode.format_table(move_rows, []))
