@@ -124,6 +124,25 @@ test "breaking news that takes an unpinned story's slot forces its move, on both
   expect Stdout.out.utf8()?.count("displaced by breaking news, fire") == 2
 }
 
+test "it's needless for two breaking stories to swap slots as their scores cross" {
+  Fs.files["day"] = concat([
+    "23:00 publish a uk world 3 A\n23:00 publish b uk crime 3 B\n",
+    "23:00 breaking a\n23:00 breaking b\n",
+  ])
+
+  // The lead's score falls faster, so the old module swaps them at each of five refreshes.
+  expect shadow("day") == 0 and has_printed(["Moves 12 2", "Needless moves 10 0"])
+  expect not Stdout.out.contains("displaced by breaking news")
+}
+
+test "it's needless for breaking news to close a gap above it" {
+  Fs.files["day"] = concat([
+    "23:00 publish a uk world 3 A\n23:00 breaking a\n",
+    "23:01 publish b uk crime 3 B\n23:01 breaking b\n23:05 withdraw b\n",
+  ])
+  expect shadow("day") == 0 and has_printed(["Moves 5 3", "Needless moves 1 0"])
+}
+
 test "--stay and --margin reach the placer" {
   (options, moves) = each(("", "3 1"), ("--stay 5", "3 3"), ("--stay 5 --margin 900", "3 1"))
   expect shadow("rivals {options}") == 0 and has_printed(["Moves {moves}"])
