@@ -15,6 +15,7 @@ import ./events
 
 // A busy evening, with few topics and nations so that stories compete. It has bursts, in which
 // stories tie and events share a minute, and lulls, in which stays and breaking news run out.
+// Now and then, several stories break together in one section.
 pub fn random_day(seed: u64) -> Text {
   var rng = random.new(seed), text = "", sections = List<Str>(), minute = 19 * 60 + rng.below(10)
   pace = rng.between(2, 9)
@@ -41,6 +42,16 @@ pub fn random_day(seed: u64) -> Text {
     }
 
     text.add("{events.clock(minute)} {line}\n")
+    if rng.below(80) == 0 {
+      section = places[rng.below(5)]
+      for _ in 0..rng.between(2, 4) {
+        name = "s{sections.size}"
+        sections.push(section)
+        text.add("{events.clock(minute)} publish {name} {section} world 3 Words\n")
+        text.add("{events.clock(minute)} breaking {name}\n")
+      }
+    }
+
     minute += if rng.below(80) == 0 { rng.below(70) } else { rng.below(pace) }
   }
 

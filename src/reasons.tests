@@ -6,8 +6,26 @@ import ./record {
   Change, Showing, others_on_topic, section_name, slot_of, slots_in, story_in, topic_limit,
 }
 
+// While the desk does nothing, it isn't blamed for the page's own movement. The one move that it
+// can still force is when breaking news that was waiting replaces a story that isn't breaking.
+fn check_idle_desk(change: Change) {
+  Change { record, before, outcome, .. } = change
+  if record.acted_at == record.now { return }
+  for move in outcome.moves {
+    left = move.left else continue
+    expect move.came?.reason is not some(:pinned | :breaking)
+    expect match left.reason {
+      :lost_to_breaking(rival) =>
+        slot_of(before, rival) is none and not record.is_breaking(move.story)
+      :withdrawn | :pinned_elsewhere | :lost_to_pin(_) | :rose_as_breaking => false
+      :rose_to_lead | :outscored_by(_) | :over_topic_limit | :pin_ended | :sorted => true
+    }
+  }
+}
+
 // What has to hold on either side.
 fn check_both(change: Change) {
+  check_idle_desk(change)
   Change { record, before, shown, outcome, .. } = change
   for story, _ in record.stories {
     (from, to) = (slot_of(before, story), slot_of(shown, story))
@@ -21,7 +39,7 @@ fn check_both(change: Change) {
     story = move.story
     if move.came is some(came) {
       expect (came.reason is :pinned) == record.pinned_to.has(story)
-      expect (came.reason is :pinned | :breaking) == record.is_forced(story)
+      expect (came.reason is :breaking) == change.was_broken_into(came.slot)
     }
 
     left = move.left else continue
@@ -32,10 +50,10 @@ fn check_both(change: Change) {
       :withdrawn => move.came is none
       :pinned_elsewhere => record.pinned_to.get(story) is some(to) and move.came?.slot == to
       :lost_to_pin(rival) => successor == rival and record.pinned_to.get(rival) == left.slot
-      :lost_to_breaking(rival) =>
-        successor == rival and record.is_breaking(rival) and not record.pinned_to.has(rival)
-      :rose_as_breaking =>
-        move.came is some(came) and came.reason is :breaking and came.slot < left.slot
+      :lost_to_breaking(rival) => successor == rival
+        and change.was_broken_into(left.slot)
+        and change.was_forced_out(left.slot)
+      :rose_as_breaking => move.came?.reason == :breaking and change.rose_as_it_broke(left.slot)
       :pin_ended =>
         not change.was_forced_out(left.slot) and section_name(left.slot) != record.section(story)
       :rose_to_lead | :outscored_by(_) | :over_topic_limit | :sorted =>
@@ -170,7 +188,6 @@ fn was_weakest(change: Change, rival: Str, newcomer: Str, slot: Slot) -> Bool {
 
 fn is_true_departure(change: Change, opening: Showing, move: Move, left: Left) -> Bool {
   match left.reason {
-    :rose_as_breaking => change.rose_as_it_broke(left.slot)
     :rose_to_lead => move.came?.slot == 0  // check_lead says that it was the best.
     :outscored_by(rival) =>
       story_in(change.shown, left.slot) == rival and change.beats(rival, move.story)

@@ -11,6 +11,7 @@ pub data Record {
   withdrawn: Set<Text> = Set(),
   pinned_to: Map<Text, Slot> = Map(),
   broke_at: Map<Text, Int> = Map(),
+  acted_at: Int = -1,  // This is the time of the latest pin, unpin, withdrawal or breaking news.
   now: Int = -1,
 }
 
@@ -24,6 +25,7 @@ pub fn Record.catch_up(edit self, news_day: Day, now: Int) {
 }
 
 fn Record.note(edit self, at: Int, event: Event) {
+  if event is not :publish(_) | :readers(_, _) { @acted_at = at }
   match event {
     :publish(story) => @stories[story.name] = story
     :readers(_, _) => {}
@@ -113,12 +115,32 @@ pub fn Change.beats(self, story: Str, rival: Str) -> Bool {
 // and the desk, and not by the reason that was given.
 pub fn Change.was_forced_out(self, slot: Slot) -> Bool {
   story = story_in(@before, slot) else return false
-  successor = story_in(@shown, slot)
-  successor != story
+  has_risen = @record.is_breaking(story) and slot_of(@shown, story) is some(to) and to < slot
+  story_in(@shown, slot) != story
     and (@record.withdrawn.has(story)
       or @record.pinned_to.has(story)
-      or (successor is some(rival) and @record.is_forced(rival))
-      or (@record.is_breaking(story) and slot_of(@shown, story) is some(to) and to < slot))
+      or @record.has_pin_on(slot)
+      or if has_risen { @rose_as_it_broke(slot) } else { @was_broken_into(slot) })
+}
+
+// Whether a story came to this slot as breaking news that needed one, as NOTES.md defines that.
+pub fn Change.was_broken_into(self, slot: Slot) -> Bool {
+  story = story_in(@shown, slot) else return false
+  if story_in(@before, slot) == story or @record.has_pin_on(slot) { return false }
+  if not @record.is_breaking(story) { return false }
+  broke_at = @record.broke_at.get(story)
+  if broke_at == @record.now { return true }
+  section = slots_in(section_name(slot))
+  match section.first_where(other => story_in(@before, other) == story) {
+    some(from) => @record.has_pin_on(from) or (from < slot and @was_broken_into(from))
+    none => section.all(other => {
+      rival = story_in(@before, other) else return true
+      @record.broke_at.get(rival) != broke_at
+        or @record.withdrawn.has(rival)
+        or @record.has_pin_on(other)
+        or slot_of(@shown, rival) is not none
+    })
+  }
 }
 
 pub fn Change.rose_as_it_broke(self, from: Slot) -> Bool {

@@ -48,7 +48,7 @@ fn Side.verdict(self, change: Change, story: Str, from: Slot?, to: Slot?) -> Ver
   }
 
   arrived = to else return :needed
-  if change.record.is_forced(story) { return :needed }
+  if change.record.has_pin_on(arrived) or change.was_broken_into(arrived) { return :needed }
   if @departures.last_where(earlier => earlier.story == story) is some(last)
       and not last.was_forced
       and now - last.at < 60
