@@ -30,7 +30,8 @@
 - The report has an entry for each refresh with a move or an event other than `readers`. Pages that differ are printed side by side whenever either has changed, with the slots of the editions that differ.
 - `--edition` limits the moves, pages and totals to that edition's slots. The desk's events are all still shown.
 - A move counts for an edition if either of its slots is on that edition, and is judged as a whole.
-- A move is forced if the story is withdrawn or pinned, rises as breaking news, or loses its slot to a pin or breaking news. Ending a pin forces nothing. A return isn't a bounce if the leaving was forced, or if the story is pinned or breaking.
+- A move is forced if the story is withdrawn or pinned, rises in the minute when it breaks, or loses its slot to a pin or to breaking news that needed a slot. Ending a pin forces nothing. A return isn't a bounce if the leaving was forced, or if the story is pinned or is breaking news that needed a slot.
+- Breaking news needs a slot if it has just broken, if it had none in its section, or if it lost its own to a pin or to other such news. The old module also moves it up into a gap, and orders the stories that broke in one minute by score. Those moves are "re-sorted while it's breaking", and are judged like any other.
 - A needless move is counted as the first that fits of a stay cut short, a bounce and a shuffle.
 - The average age is over each minute of each filled slot, with a UK slot counted once, and is rounded down. A pair of differing pages is counted once, however long it lasts.
 - `--stay` also sets the stay by which the old side is judged.

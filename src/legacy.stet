@@ -48,6 +48,13 @@ pub fn Legacy.place(self, before: Page, desk: Desk, now: Minute) -> Placement {
 
   filled = @homepage.fill(now)
   var placement = checked_seats(filled, desk, now)
+  for slot in layout.slots {
+    if placement.seats.get(slot)?.arrival == :breaking
+        and not needed_a_slot(slot, before, placement, desk, now) {
+      placement.set_arrival(slot, :sorted_as_breaking)
+    }
+  }
+
   for slot, occupant in before.occupants {
     if placement.story_in(slot) == occupant.story { continue }
     reason = departure(occupant.story, slot, placement, filled.crowded_out, desk)
@@ -90,6 +97,28 @@ fn checked_seats(filled: Filled, desk: Desk, now: Minute) -> Placement {
   placement
 }
 
+// Whether the breaking story that's now in a slot had to be given one. The old module also moves
+// breaking news up into gaps, and sorts the stories that broke in one minute by their scores.
+// The arrivals in the slots above have to be right already.
+fn needed_a_slot(slot: Slot, before: Page, next: Placement, desk: Desk, now: Minute) -> Bool {
+  story = next.story_in(slot) else panic("the slot has a story")
+  broke_at = desk.broke_at.get(story)
+  if broke_at == now { return true }
+  section = section_of(slot).slots()
+  if section.first_where(other => before.story_in(other) == story) is some(from) {
+    return desk.pins.has(from) or (from < slot and next.seats.get(from)?.arrival == :breaking)
+  }
+
+  // It was waiting, unless it has only outscored a story that broke when it did.
+  not section.any(
+    other => before.story_in(other) is some(rival)
+      and desk.broke_at.get(rival) == broke_at
+      and desk.is_live(rival)
+      and not desk.pins.has(other)
+      and next.slot_of(rival) is none
+  )
+}
+
 // The old module says why each story is where it is, but never looks at the page before. So why a
 // story left its slot has to be worked out from where it went, and from what took its place.
 fn departure(
@@ -103,8 +132,8 @@ fn departure(
   if desk.is_pinned(story) { return :pinned_elsewhere }
   successor = next.seats.get(slot)
   if successor is some(seat) and seat.arrival is :pinned { return :lost_to_pin(seat.story) }
-  if next.slot_of(story) is some(to) and to < slot and next.seats.get(to)?.arrival == :breaking {
-    return :rose_as_breaking
+  if next.slot_of(story) is some(to) and to < slot {
+    return if next.seats.get(to)?.arrival == :breaking { :rose_as_breaking } else { :sorted }
   }
 
   if successor is some(seat) and seat.arrival is :breaking { return :lost_to_breaking(seat.story) }

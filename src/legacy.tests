@@ -57,6 +57,20 @@ test "a nation's story leaves a UK slot when its pin ends" {
   expect made.refresh() == Map.of_pairs([(5, Departure.pin_ended)])
 }
 
+test "a waiting story that outscores one that broke with it is only re-sorted" {
+  var made = rig()
+  for story in ["x", "y", "z"] {
+    made.tell("publish {story} ni world 3 Words")
+    made.tell("breaking {story}")
+  }
+
+  _ = made.refresh()
+  made.tell("readers z 9000")
+  next = made.legacy.place(made.page, made.desk, 1)
+  expect next.story_in(12) == "z" and next.seats.get(12)?.arrival == :sorted_as_breaking
+  expect next.departures == Map.of_pairs([(12, Departure.sorted), (13, Departure.sorted)])
+}
+
 test "a page that breaks a rule is refused" {
   (slot, story, problem) = each(
     ("wales-1", "a", "a is on the page twice"),

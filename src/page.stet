@@ -8,8 +8,9 @@ pub type Arrival =
   | breaking
   | filled_gap
   | outscored(rival: Text)
-  | stayed  // It was there already, so this isn't the reason for any move.
-  | sorted  // Only the old module sorts the page.
+  | stayed              // It was there already, so this isn't the reason for any move.
+  | sorted              // Only the old module sorts the page.
+  | sorted_as_breaking  // It was breaking, but it moved only because of the sorting.
 
 // Why a story left a slot.
 pub type Departure =
@@ -92,6 +93,14 @@ pub fn Placement.seat(edit self, slot: Slot, story: Str, arrival: Arrival) {
   }
 
   @seats[slot] = Seat { story, arrival }
+}
+
+// Corrects the reason why a slot's story came to it.
+pub fn Placement.set_arrival(edit self, slot: Slot, arrival: Arrival) {
+  claim every other: Slot { @story_in(other) == (old self).story_in(other) }
+
+  edit seat = @seats.get(slot) else panic("the slot has a story")
+  seat.arrival = arrival
 }
 
 // Takes out whichever story is in the slot.

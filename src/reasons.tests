@@ -39,6 +39,7 @@ fn check_both(change: Change) {
     story = move.story
     if move.came is some(came) {
       expect (came.reason is :pinned) == record.pinned_to.has(story)
+      expect (came.reason is :pinned | :breaking | :sorted_as_breaking) == record.is_forced(story)
       expect (came.reason is :breaking) == change.was_broken_into(came.slot)
     }
 
@@ -65,7 +66,7 @@ fn check_both(change: Change) {
 pub fn check_old(change: Change) {
   check_both(change)
   for move in change.outcome.moves {
-    if move.came is some(came) and came.reason is not :pinned | :breaking {
+    if move.came is some(came) and came.reason is not :pinned | :breaking | :sorted_as_breaking {
       expect came.reason is :sorted and is_in_sorted_place(change, move.story, came.slot)
     }
 
@@ -170,7 +171,7 @@ fn is_true_arrival(change: Change, opening: Showing, story: Str, came: Came) -> 
     :outscored(rival) => story_in(opening, came.slot) == rival
       and change.beats(story, rival)
       and (came.slot == 0 or was_weakest(change, rival, story, came.slot))
-    :sorted | :stayed => false
+    :sorted | :sorted_as_breaking | :stayed => false
   }
 }
 

@@ -64,6 +64,7 @@ fn arrival(story: Str, came: Came, scores: Map<Text, Score>) -> Text {
     :filled_gap => "fills an empty slot, with a score of {score(story, scores)}"
     :outscored(rival) => "outscores {rival}, {score(story, scores)} to {score(rival, scores)}"
     :sorted => "re-sorted, with a score of {score(story, scores)}"
+    :sorted_as_breaking => "re-sorted while it's breaking, with a score of {score(story, scores)}"
     :stayed => panic("a story that stayed hasn't moved")
   }
 }

@@ -17,6 +17,8 @@ test "each move is explained" {
   expect said(:over_topic_limit, none) == "uk-3 -> off: its topic is over the limit"
   expect said(:sorted, none) == "uk-3 -> off: re-sorted, and its score of 200 isn't enough"
   expect said(:sorted, :sorted) == "uk-3 -> wales-1: re-sorted, with a score of 200"
+  expect said(:sorted, :sorted_as_breaking)
+    == "uk-3 -> wales-1: re-sorted while it's breaking, with a score of 200"
   expect said(:pinned_elsewhere, :pinned) == "uk-3 -> wales-1: pinned by an editor"
   expect said(none, :breaking) == "off -> wales-1: breaking news"
   expect said(:rose_as_breaking, :breaking) == "uk-3 -> wales-1: breaking news"
