@@ -143,6 +143,16 @@ test "it's needless for breaking news to close a gap above it" {
   expect shadow("day") == 0 and has_printed(["Moves 5 3", "Needless moves 1 0"])
 }
 
+test "breaking news that's waiting gets a slot as soon as another story's hour ends" {
+  Fs.files["day"] = concat([
+    "22:01 publish a ni world 3 A\n22:01 breaking a\n",
+    "22:02 publish b ni crime 3 B\n22:02 breaking b\n",
+    "22:09 publish c ni crime 1 C\n22:09 breaking c\n",
+  ])
+  expect shadow("day --story c") == 0
+  expect printed().any(line => line.starts_with("new: ni-1 from 23:01"))
+}
+
 test "--stay and --margin reach the placer" {
   (options, moves) = each(("", "3 1"), ("--stay 5", "3 3"), ("--stay 5 --margin 900", "3 1"))
   expect shadow("rivals {options}") == 0 and has_printed(["Moves {moves}"])
