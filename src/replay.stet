@@ -97,6 +97,15 @@ pub fn Replay.run<E>(edit self, day: Day, visit: fn(Frame) fails E) {
     }
   }
 
+  // In no minute, even between refreshes, does breaking news wait for a slot that it could have.
+  claim before show(frame, _) {
+    every minute: Minute {
+      if frame.at <= minute < frame.at + frame.minutes {
+        rules.keeps_no_news_waiting(frame.new_side.page, frame.desk, minute)
+      }
+    }
+  }
+
   first = day.events.first() else return
   var now = first.at, heard = 0
   loop {

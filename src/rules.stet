@@ -193,6 +193,21 @@ pub spec fn is_shown_if_breaking(refresh: Refresh, next: Placement, story: Str) 
   }
 }
 
+// The same of a page that's live at any minute, which needn't be that of a refresh.
+pub spec fn keeps_no_news_waiting(shown: Page, newsdesk: Desk, minute: Minute) -> Bool {
+  every story, details in newsdesk.stories {
+    if newsdesk.is_breaking(story, minute)
+        and not newsdesk.withdrawn.has(story)
+        and every slot: Slot { shown.story_in(slot) != story } {
+      every slot: Slot {
+        section_of(slot) != details.section
+          or newsdesk.pins.has(slot)
+          or (shown.story_in(slot) is some(holder) and newsdesk.is_breaking(holder, minute))
+      }
+    }
+  }
+}
+
 // Each story that leaves a slot has a reason. If that blames an editor or breaking news, it's true,
 // so a needless move can't pass for a forced one. Any other is given only once the stay is over.
 pub spec fn explains_departures(refresh: Refresh, next: Placement) -> Bool {
