@@ -41,7 +41,7 @@ Here's part of the Welsh edition's day. A `*` marks a slot that differs.
 It exits with 0 whether or not the pages differ, 1 if the Python module goes wrong, 2 for a bad day or option, and 3 if output was lost.
 
 ## The page
-England, Scotland, Wales and Northern Ireland each have an edition. It shows six UK slots, `uk-1` (the lead) to `uk-6`, and then two of its own, such as `wales-1` and `wales-2`. The page is refreshed every ten minutes and at each event, from the day's first event until midnight.
+England, Scotland, Wales and Northern Ireland each have an edition. It shows six UK slots, `uk-1` (the lead) to `uk-6`, and then two of its own, such as `wales-1` and `wales-2`. The page is refreshed every ten minutes and at each event, from the day's first event until midnight. If breaking news is waiting for a slot on the new page, both sides are also refreshed as soon as one is free.
 
 The old module, legacy/homepage.py, scores a story by its priority, its age, its readers and its time on show. Then it sorts the whole page again. The new placement starts from the page before, and at each refresh:
 
@@ -71,7 +71,7 @@ These hold for every page that the new side shows, all through any day, whatever
 - No story is on it from the minute that the day withdraws it, even one that was pinned.
 - A story keeps its slot until its minimum stay ends, unless it's withdrawn, an editor pins it elsewhere or pins another story there, breaking news takes the slot, or it rises in the minute when it breaks.
 - Each story that's pinned is in the slot that it's pinned to.
-- A breaking story that hasn't been withdrawn is on it, unless pins and other breaking news hold every slot of its section. Pins aside, it comes to the highest slot that they don't hold. Once it's on the page, it moves during its hour only for a pin or a withdrawal, or to rise in the minute when it breaks.
+- In every minute, a breaking story that hasn't been withdrawn is on it, unless pins and other breaking news hold every slot of its section. Pins aside, it comes to the highest slot that they don't hold. Once it's on the page, it moves during its hour only for a pin or a withdrawal, or to rise in the minute when it breaks.
 - A nation's slots show only that nation's stories, and a story comes to a slot outside its section only by a pin.
 - A story that comes to a slot without a pin or breaking news leaves its topic within the limit. The exception is a rise to the lead from another UK slot, which adds nothing to the topic.
 - Each story that leaves a slot is given a reason. A reason that names a withdrawal, a pin or breaking news is true, and any other is given only after the stay.

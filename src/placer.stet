@@ -35,6 +35,9 @@ pub fn place(
     not desk.withdrawn.has(occupant.story)
   }
 
+  // No breaking news is missing from a page that has a slot for it.
+  claim rules.keeps_no_news_waiting(before.after(result, now), desk, now)
+
   // When nothing is pinned, and any breaking news broke earlier and is on the page already, nothing
   // but a withdrawal can move a story during its stay, or restart its clock.
   claim if rules.is_quiet(refresh) {

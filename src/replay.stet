@@ -1,6 +1,7 @@
 // Runs a day through the old placement and the new, a refresh at a time.
 import ./day { Day }
 import ./desk { Desk }
+import ./draft
 import ./events { Event, Minute, TimedEvent, day_minutes }
 import ./layout { Edition, Slot }
 import ./legacy { Legacy }
@@ -9,7 +10,8 @@ import ./placer { Policy }
 import ./python { Score, Spell }
 import ./rules { Refresh }
 
-// The page is refreshed this often, and also in each minute that has an event.
+// The page is refreshed this often, in each minute that has an event, and as soon as there's a slot
+// for breaking news that's waiting.
 const refresh_minutes = 10
 
 // What one side did at a refresh.
@@ -121,8 +123,8 @@ pub fn Replay.run<E>(edit self, day: Day, visit: fn(Frame) fails E) {
     due = day.count_by(now)
     news = day.events[heard..due]
     next_event = day.events.get(due)?.at else day_minutes
-    next = min(next_event, now - now % refresh_minutes + refresh_minutes)
     latest = @refresh(now, news)
+    next = @next_refresh(now, min(next_event, now - now % refresh_minutes + refresh_minutes))
     show(
       Frame {
         at: now,
@@ -138,6 +140,31 @@ pub fn Replay.run<E>(edit self, day: Day, visit: fn(Frame) fails E) {
     heard = due
     now = Minute.of(next) else return
   }
+}
+
+// It's `scheduled`, unless a story's hour ends before then and frees a slot for other breaking
+// news.
+fn Replay.next_refresh(self, now: Minute, scheduled: Int) -> Int {
+  proved require now < scheduled <= day_minutes
+  claim now < result <= scheduled
+  claim every minute: Minute {
+    if now < minute < result {
+      rules.keeps_no_news_waiting(@new_side.latest.page, @desk, minute)
+    }
+  }
+
+  for minute in now + 1..scheduled {
+    refresh = Refresh {
+      before: @new_side.latest.page,
+      desk: @desk,
+      now: minute,
+      stay: @policy.stay,
+    }
+
+    if draft.has_slot_for_news(refresh) { return minute }
+  }
+
+  scheduled
 }
 
 // Every frame goes through here, so that claims can name it.
@@ -176,6 +203,10 @@ fn Replay.refresh(edit self, now: Minute, news: [TimedEvent]) -> List<Heard> {
       Refresh { before: old @new_side.latest.page, desk: @desk, now, stay: @policy.stay },
       @new_side.latest.page,
     )
+  }
+
+  claim if succeeds {
+    rules.keeps_no_news_waiting(@new_side.latest.page, @desk, now)
   }
 
   claim if succeeds {
