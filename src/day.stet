@@ -48,6 +48,11 @@ test "a day saved on Windows is read" {
   expect day.events.map(timed => timed.event.story_name()) == ["a", "a"]
 }
 
+test "a day whose lines end in a bare CR is read" {
+  day = Day.parse("{each("", "# Monday\r")}06:00 publish a uk world 3 A\r06:10 withdraw a\r")
+  expect day.events.map(timed => timed.at) == [360, 370]
+}
+
 test "a mistake is reported with its line" {
   (line, message) = each(
     ("6am unpin a", "expected a time from 00:00 to 23:59"),
