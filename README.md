@@ -54,7 +54,7 @@ The old module, legacy/homepage.py, scores a story by its priority, its age, its
 A move that no editor or breaking news forced is **needless** if it cuts a stay short, if it's a *bounce* (a return to the page, or to the last slot, within an hour of leaving) or if it's a *shuffle* (a change of slot within a section, other than to or from the lead). Both sides are judged alike, and each move is counted once.
 
 ## Writing a day
-A day is a UTF-8 file with an event on each line, in order of time. A line that starts with `#` is a comment.
+A day is a UTF-8 file with an event on each line, in order of time. A line may end with LF, CR LF or CR. One that starts with `#` is a comment.
 
     06:00 publish m4 wales weather 3 Floods close the M4
     06:20 readers m4 12000

@@ -16,7 +16,8 @@ pub data BadLine { number: Int, message: Text }
 
 pub fn Day.parse(text: Str) -> Day {
   var timed_events = List<TimedEvent>(), newsdesk = Desk.new()
-  for index, line in text.trim_prefix("\u{feff}").lines() {
+  with_lf = text.replace("\r\n", "\n").replace("\r", "\n")
+  for index, line in with_lf.lines() {
     number = index + 1
     parsed = events.parse_line(line) catch e { fail BadLine { number, message: e.message } }
     timed = parsed else continue
