@@ -75,6 +75,7 @@ These hold for every page that the new side shows, all through any day, whatever
 - A nation's slots show only that nation's stories, and a story comes to a slot outside its section only by a pin.
 - A story that comes to a slot without a pin or breaking news leaves its topic within the limit. The exception is a rise to the lead from another UK slot, which adds nothing to the topic.
 - Each story that leaves a slot is given a reason. A reason that names a withdrawal, a pin or breaking news is true, and any other is given only after the stay.
+- A story's coming to a slot is put down to a pin just if it's pinned there, and to breaking news just if it's breaking and isn't pinned.
 
 Those rely on the desk and the replay, of which this is proved:
 - A withdrawal is recorded at once and for good. A pin or breaking news is recorded at once unless the story is withdrawn. Nothing is withdrawn, pinned or breaking without its event.

@@ -16,6 +16,7 @@ pub type Draft { pub readonly refresh: Refresh, pub readonly placement: Placemen
   claim rules.holds_breaking_news(@refresh, @placement)
   claim rules.puts_breaking_news_highest(@refresh, @placement)
   claim rules.explains_departures(@refresh, @placement)
+  claim rules.explains_arrivals(@refresh, @placement)
 
 // Starts from the page before, and makes the moves that editors and breaking news demand.
 pub fn Draft.start(refresh: Refresh) -> Draft {
@@ -45,6 +46,7 @@ spec fn keeps_editors_rules(refresh: Refresh, next: Placement) -> Bool {
     and rules.holds_breaking_news(refresh, next)
     and rules.puts_breaking_news_highest(refresh, next)
     and rules.explains_departures(refresh, next)
+    and rules.explains_arrivals(refresh, next)
 }
 
 spec fn has_only_forced_arrivals(refresh: Refresh, next: Placement) -> Bool {
@@ -76,6 +78,7 @@ fn edited(refresh: Refresh) -> Placement {
     }
 
     invariant every other, _ in placement.departures { not _rest.has(other) }
+    invariant rules.explains_arrivals(refresh, placement)
 
     if editors_removal(refresh.desk, slot, occupant.story) is some(reason) {
       placement.vacate(slot, reason)
@@ -95,6 +98,8 @@ fn edited(refresh: Refresh) -> Placement {
     invariant every other, was in refresh.before.occupants {
       placement.departures.get(other) == editors_removal(refresh.desk, other, was.story)
     }
+
+    invariant rules.explains_arrivals(refresh, placement)
 
     if placement.slot_of(story) is none { placement.seat(slot, story, :pinned) }
   }

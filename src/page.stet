@@ -92,6 +92,11 @@ pub fn Placement.seat(edit self, slot: Slot, story: Str, arrival: Arrival) {
     @story_in(other) == if other == slot { story } else { (old self).story_in(other) }
   }
 
+  claim every other: Slot {
+    @seats.get(other)?.arrival
+      == if other == slot { arrival } else { (old @seats).get(other)?.arrival }
+  }
+
   @seats[slot] = Seat { story, arrival }
 }
 

@@ -28,6 +28,7 @@ pub spec fn keeps_all(refresh: Refresh, next: Placement) -> Bool {
     and holds_breaking_news(refresh, next)
     and puts_breaking_news_highest(refresh, next)
     and explains_departures(refresh, next)
+    and explains_arrivals(refresh, next)
 }
 
 // The page has the placement's stories, and a stay starts just when a story comes to a slot.
@@ -208,8 +209,8 @@ pub spec fn keeps_no_news_waiting(shown: Page, newsdesk: Desk, minute: Minute) -
   }
 }
 
-// Each story that leaves a slot has a reason. If that blames an editor or breaking news, it's true,
-// so a needless move can't pass for a forced one. Any other is given only once the stay is over.
+// Each story that leaves a slot has a reason. If that blames an editor or breaking news, it's true.
+// Any other is given only once the stay is over.
 pub spec fn explains_departures(refresh: Refresh, next: Placement) -> Bool {
   every slot, occupant in refresh.before.occupants {
     next.story_in(slot) == occupant.story
@@ -238,6 +239,19 @@ spec fn fits_the_facts(
     :rose_to_lead | :outscored_by(_) | :over_topic_limit | :pin_ended =>
       refresh.now >= occupant.since + refresh.stay
     :sorted => false
+  }
+}
+
+// A story's coming to a slot is put down to a pin or to breaking news just when that's true.
+pub spec fn explains_arrivals(refresh: Refresh, next: Placement) -> Bool {
+  every slot, seat in next.seats {
+    refresh.before.story_in(slot) == seat.story or match seat.arrival {
+      :pinned => refresh.desk.pins.get(slot) == seat.story
+      :breaking =>
+        not refresh.desk.pins.has(slot) and refresh.desk.is_breaking(seat.story, refresh.now)
+      :filled_gap | :outscored(_) => not has_pin_or_breaking_news(refresh, next, slot)
+      :stayed | :sorted | :sorted_as_breaking => false
+    }
   }
 }
 
