@@ -74,6 +74,7 @@ These hold for every page that the new side shows, all through any day, whatever
 - In every minute, a breaking story that hasn't been withdrawn is on it, unless pins and other breaking news hold every slot of its section. Pins aside, it comes to the highest slot that they don't hold. Once it's on the page, it moves during its hour only for a pin or a withdrawal, or to rise in the minute when it breaks.
 - A nation's slots show only that nation's stories, and a story comes to a slot outside its section only by a pin.
 - A story that comes to a slot without a pin or breaking news leaves its topic within the limit. The exception is a rise to the lead from another UK slot, which adds nothing to the topic.
+- A slot is empty only if its section has no waiting story that would fit the topic limit.
 - Each story that leaves a slot is given a reason. A reason that names a withdrawal, a pin or breaking news is true, and any other is given only after the stay.
 - A story's coming to a slot is put down to a pin just if it's pinned there, and to breaking news just if it's breaking and isn't pinned.
 
@@ -82,7 +83,7 @@ Those rely on the desk and the replay, of which this is proved:
 - A pin lasts just until its story is unpinned, withdrawn or pinned elsewhere, or another story's pin takes the slot. A story is breaking for an hour from its latest `breaking`. Its section and topic never change.
 - The page is refreshed at each event and at least every ten minutes, from the first event until midnight. Each refresh starts from the page of the one before, with a desk that has heard all the events so far, in order, and no others.
 
-The proofs start from a day that has been read, and stop at the pages and reasons that the replay works out. They take the table of which slot is in which section as given. They don't say that Python answers or that a run finishes, and a page with nothing on it but pins and breaking news would meet them.
+The proofs start from a day that has been read, and stop at the pages and reasons that the replay works out. They take the table of which slot is in which section as given. They don't say that Python answers or that a run finishes, and a page that was filled with the worst stories and never freshened would meet them.
 
 **Checked on every refresh:** Python scores every live story, and the old page has no withdrawn story and none twice. Otherwise the replay stops.
 

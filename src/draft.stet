@@ -225,6 +225,11 @@ pub fn Draft.award(edit self, slot: Slot, story: Str) {
   proved require @is_open(slot) and @is_waiting(story)
   proved require @refresh.desk.stories.get(story)?.section == section_of(slot)
   proved require rules.has_room(@refresh.desk, @placement, story, slot)
+  claim identical(@refresh, old @refresh)
+  claim every other: Slot {
+    @placement.story_in(other)
+      == if other == slot { story } else { (old @placement).story_in(other) }
+  }
 
   spec earlier = @placement
   win(edit @placement, slot, story)
@@ -261,6 +266,12 @@ pub fn Draft.promote(edit self, from: Slot) {
   proved require from != lead and @is_open(from) and @is_open(lead)
   proved require @placement.story_in(from) is some(story)
     and @refresh.desk.stories.get(story)?.section == :uk
+  claim identical(@refresh, old @refresh)
+  claim @placement.story_in(lead) == (old @placement).story_in(from)
+    and @placement.story_in(from) is none
+  claim every other: Slot {
+    other == lead or other == from or @placement.story_in(other) == (old @placement).story_in(other)
+  }
 
   story: Text = @placement.story_in(from) else panic("the slot has a story")
   @placement.vacate(from, :rose_to_lead)

@@ -57,14 +57,46 @@ pub fn place(
     rules.scores_keep_a_page_varied(refresh, result, before.after(result, now))
   }
 
-  contest = Contest { scores, margin: policy.margin }
   var next = Draft.start(Refresh { before, desk, now, stay: policy.stay })
-  ranked = contest.ranked(desk)
-  for slot in layout.slots { drop_if_in_wrong_section(edit next, slot) }
-  for story in reverse ranked { drop_if_surplus(edit next, contest, story) }
-  choose_lead(edit next, contest, ranked)
-  for story in ranked { offer_a_slot(edit next, contest, story) }
+  compete(edit next, Contest { scores, margin: policy.margin })
   next.placement
+}
+
+// Lets the scores decide the slots that are open.
+fn compete(edit next: Draft, contest: Contest) {
+  claim identical(next.refresh, old next.refresh)
+  claim rules.fills_gaps(next.refresh, next.placement)
+
+  ranked = contest.ranked(next.refresh.desk)
+  for index, slot in layout.slots {
+    invariant every done in layout.slots[..index] { is_at_home_if_open(next, done) }
+
+    drop_if_in_wrong_section(edit next, slot)
+  }
+
+  for story in reverse ranked {
+    invariant every slot: Slot { is_at_home_if_open(next, slot) }
+
+    drop_if_surplus(edit next, contest, story)
+  }
+
+  choose_lead(edit next, contest, ranked)
+  for index, story in ranked {
+    invariant every slot: Slot { is_at_home_if_open(next, slot) }
+    invariant every done in ranked[..index] {
+      rules.has_no_gap_for(next.refresh.desk, next.placement, done)
+    }
+
+    offer_a_slot(edit next, contest, story)
+  }
+}
+
+// A story that scores could displace is in its own section, so that's where it would wait.
+spec fn is_at_home_if_open(next: Draft, slot: Slot) -> Bool {
+  not next.is_open(slot) or match next.placement.story_in(slot) {
+    some(story) => next.refresh.desk.stories.get(story)?.section == section_of(slot)
+    none => true
+  }
 }
 
 type Contest { scores: read Map<Text, Score>, margin: Margin }
@@ -75,6 +107,8 @@ fn Contest.score(self, story: Str) -> Int {
 
 // The live stories, best first. Of two with the same score, the one published first is better.
 fn Contest.ranked(self, desk: Desk) -> List<Text> {
+  claim every story, _ in desk.stories { desk.withdrawn.has(story) or result.has(story) }
+
   desk.stories.keys().filter(story => desk.is_live(story)).sorted_by(story => -@score(story))
 }
 
@@ -127,6 +161,10 @@ fn could_lead(next: Draft, story: Str) -> Bool {
 
 // The lead is the one slot that a story may move to for its score. The rest are never reordered.
 fn choose_lead(edit next: Draft, contest: Contest, ranked: [Text]) {
+  proved require every slot: Slot { is_at_home_if_open(next, slot) }
+  claim identical(next.refresh, old next.refresh)
+  claim every slot: Slot { is_at_home_if_open(next, slot) }
+
   if not next.is_open(lead) { return }
   best = ranked.first_where(story => could_lead(next, story)) else return
   if not contest.beats(best, next.placement.story_in(lead)) { return }
@@ -138,10 +176,35 @@ fn choose_lead(edit next: Draft, contest: Contest, ranked: [Text]) {
 
 // A waiting story takes the weakest slot that it may have, so that no other story has to move.
 fn offer_a_slot(edit next: Draft, contest: Contest, story: Str) {
+  proved require every slot: Slot { is_at_home_if_open(next, slot) }
+  claim identical(next.refresh, old next.refresh)
+  claim every slot: Slot { is_at_home_if_open(next, slot) }
+  claim rules.has_no_gap_for(next.refresh.desk, next.placement, story)
+  claim every other: Text {
+    if rules.has_no_gap_for(next.refresh.desk, old next.placement, other) {
+      rules.has_no_gap_for(next.refresh.desk, next.placement, other)
+    }
+  }
+
   if not next.is_waiting(story) { return }
   section = next.refresh.desk.story(story).section
   choices =
     section.slots().filter(slot => next.is_open(slot) and next.fits_topic_limit(story, slot))
+  prove every slot: Slot {
+    if section_of(slot) == section
+        and next.placement.story_in(slot) is none
+        and rules.has_room(next.refresh.desk, next.placement, story, slot) {
+      choices.has(slot)
+    }
+  }
+
   weakest = choices.min_by(slot => contest.cost(next.placement, slot)) else return
-  if contest.beats(story, next.placement.story_in(weakest)) { next.award(weakest, story) }
+  prove if next.placement.story_in(weakest) is not none {
+    every slot in choices { next.placement.story_in(slot) is not none }
+  }
+
+  if not contest.beats(story, next.placement.story_in(weakest)) { return }
+  spec earlier = next.placement
+  next.award(weakest, story)
+  proof rules.newcomer_opens_no_gap(next.refresh.desk, earlier, next.placement, story, weakest)
 }

@@ -1,4 +1,5 @@
-// The rules that each new page has to keep, as claims state them. draft.stet keeps them.
+// The rules that each new page has to keep, as claims state them. draft.stet keeps them, except
+// that it's placer.stet that fills the gaps.
 import ./desk { Desk }
 import ./events { Minute, day_minutes }
 import ./layout { Slot, lead, section_of }
@@ -23,6 +24,7 @@ pub spec fn keeps_all(refresh: Refresh, next: Placement) -> Bool {
     and obeys_pins(refresh, next)
     and keeps_to_sections(refresh, next)
     and keeps_topic_limits(refresh, next)
+    and fills_gaps(refresh, next)
     and keeps_stays(refresh, next)
     and shows_breaking_news(refresh, next)
     and holds_breaking_news(refresh, next)
@@ -111,6 +113,68 @@ pub spec fn shares_topic(
     and section_of(other) == section_of(slot)
     and next.story_in(other) is some(holder)
     and have_one_topic(newsdesk, holder, story)
+}
+
+// No slot is left empty while a story that could fill it waits.
+pub spec fn fills_gaps(refresh: Refresh, next: Placement) -> Bool {
+  every story, _ in refresh.desk.stories { has_no_gap_for(refresh.desk, next, story) }
+}
+
+// If a story is waiting, its section has no empty slot, or its topic is full there.
+pub spec fn has_no_gap_for(newsdesk: Desk, next: Placement, story: Str) -> Bool {
+  if newsdesk.is_live(story) and next.slot_of(story) is none {
+    every slot: Slot {
+      next.story_in(slot) is not none
+        or newsdesk.stories.get(story)?.section != section_of(slot)
+        or not has_room(newsdesk, next, story, slot)
+    }
+  } else {
+    true
+  }
+}
+
+// A newcomer replaces a story only if it fits no gap. If there's a gap, the two then have one
+// topic, so no story fits it that didn't before.
+pub proof fn newcomer_opens_no_gap(
+  newsdesk: Desk,
+  earlier: Placement,
+  next: Placement,
+  story: Str,
+  slot: Slot,
+) {
+  require newsdesk.is_live(story), earlier.slot_of(story) is none
+  require newsdesk.stories.get(story)?.section == section_of(slot)
+  require has_room(newsdesk, earlier, story, slot)
+  require if earlier.story_in(slot) is some(holder) {
+    newsdesk.stories.get(holder)?.section == section_of(slot)
+      and has_no_gap_for(newsdesk, earlier, story)
+  }
+
+  require every other: Slot {
+    next.story_in(other) == if other == slot { story } else { earlier.story_in(other) }
+  }
+
+  claim every other: Text {
+    if has_no_gap_for(newsdesk, earlier, other) { has_no_gap_for(newsdesk, next, other) }
+  }
+
+  prove every gap: Slot {
+    if earlier.story_in(slot) is some(holder)
+        and earlier.story_in(gap) is none
+        and section_of(gap) == section_of(slot) {
+      have_one_topic(newsdesk, holder, story)
+    }
+  }
+
+  prove every other: Text {
+    every gap: Slot {
+      every first: Slot {
+        if next.story_in(gap) is none and shares_topic(newsdesk, earlier, other, gap, first) {
+          shares_topic(newsdesk, next, other, gap, first)
+        }
+      }
+    }
+  }
 }
 
 // Until its stay ends, a story keeps its slot. The exceptions are that the editors remove it, that
