@@ -5,6 +5,9 @@
 - **Do both sides get the same numbers for scores?** The old module marks a story down for the time that it has been on show, so its scores depend on the placement. Each side therefore has its own copy of the module, which remembers that side's pages. The formula is the same, and the new side sees the scores that it would see after taking over.
 - **Is a move to another slot a displacement?** I took it to be one, since the complaint is that stories jump around. So a stay is in one slot, and a pin or breaking news displaces only the story whose slot it takes. Nothing is pushed down.
 - **Does a pin beat breaking news?** Yes. Breaking news takes the next slot.
+- **Should the newest breaking news wait behind older breaking news?** It does, for up to an hour, if pins and breaking news hold all of its section. Two stories are enough in a nation, and the third may never be shown. The old module shows the newest at once. SPEC.md would let it replace the oldest.
+- **Should a pin be able to send breaking news up the page?** It can. If an editor pins a breaking story to `uk-6` and then pins another story there, the first is placed afresh, takes the lead and cuts that story's stay short. The old module does the same. It could take the weakest slot instead.
+- **May a story leave its slot early to replace a withdrawn lead?** No, since SPEC.md lets only an editor or breaking news end a stay. So if every other story is in its stay, the lead is empty, or goes for a whole stay to the best waiting story, however weak.
 - SPEC.md gives no numbers and no layout. Those in README.md are mine.
 
 ## Rules that must always hold
@@ -22,7 +25,7 @@
 - Events in the same minute are applied in the file's order, and followed by one refresh.
 - A pin replaces the slot's earlier pin, and pinning a story again moves it. Pinning or unpinning a story where it is doesn't restart its stay.
 - A nation's story reaches a UK slot only by a pin, and then leaves the nation's slot. Once it's unpinned, its stay is over and it isn't breaking, it competes for its nation's slots again.
-- A story that's already on the page rises as breaking news only in the minute when it breaks, and not if it's pinned. One that loses its slot to a pin is placed afresh, which may be higher. If several breaking stories are waiting, the latest goes first.
+- A story that's already on the page rises as breaking news only in the minute when it breaks, and not if it's pinned. One that loses its slot to a pin is placed afresh, which may be higher. If several breaking stories are waiting, the latest goes first. Of two that broke in the same minute, it's the one whose first `breaking` of the day came first, whatever their scores.
 - Another `breaking` for a story starts its hour again, and it may rise again in that minute.
 - A displaced story competes at once for any slot that's open, and starts a new stay there.
 - A slot stays empty if no waiting story of its section fits the topic limit. UK stories don't fill a nation's slots, and only the lead is filled from below.

@@ -193,6 +193,26 @@ test "a nation's breaking news takes that nation's slots, and waits if they're a
   expect rig.show(:ni) == "four two"
 }
 
+test "of two stories that break in one minute, the first to have broken that day goes first" {
+  var rig = Rig {}
+  rig.break_news(0, "again", "ni weather")
+  _ = rig.at(0)
+  rig.publish("pinned", "ni sport", 1)
+  rig.tell("pin pinned ni-1")
+  rig.break_news(100, "fresh", "ni crime")
+  rig.tell("breaking again")
+  _ = rig.at(100)
+  expect rig.show(:ni) == "pinned again"
+}
+
+test "while every other story is in its stay, a withdrawn lead leaves a gap that any story may fill" {
+  var rig = full_page()
+  rig.tell("withdraw a")
+  expect rig.at(1) == "- b c d e f"
+  rig.publish("slight", "uk science", 1)
+  expect rig.at(2) == "slight b c d e f" and rig.at(31) == "slight b c d e f"
+}
+
 test "a story whose topic is at its limit can only replace one of that topic" {
   var rig = full_page()
   rig.publish("vote", "uk politics", 300)
