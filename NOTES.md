@@ -1,32 +1,34 @@
 # Notes
 
 ## Open questions
-- **Do the three rules in SPEC.md bind the old module too?** I took them as the reason to replace it. It has no minimum stay, and the report counts each stay that it cuts short. It does keep the other two rules, and the replay stops if it ever doesn't.
-- **Do both sides get the same numbers for scores?** The old module marks a story down for the time that it has been on show, so its scores depend on the placement. Each side therefore has its own copy of the module, which remembers that side's pages. The formula is the same, and the new side sees the scores that it would see after taking over.
-- **Is a move to another slot a displacement?** I took it to be one, since the complaint is that stories jump around. So a stay is in one slot, and a pin or breaking news displaces only the story whose slot it takes. Nothing is pushed down.
-- **Does a pin beat breaking news?** Yes. Breaking news takes the next slot.
-- **Should the newest breaking news wait behind older breaking news?** It does, for up to an hour, if pins and breaking news hold all of its section. Two stories are enough in a nation, and the third may never be shown. The old module shows the newest at once. SPEC.md would let it replace the oldest.
-- **Should a pin be able to send breaking news up the page?** It can. If an editor pins a breaking story to `uk-6` and then pins another story there, the first is placed afresh, takes the lead and cuts that story's stay short. The old module does the same. It could take the weakest slot instead.
-- **May a story leave its slot early to replace a withdrawn lead?** No, since SPEC.md lets only an editor or breaking news end a stay. So if every other story is in its stay, the lead is empty, or goes for a whole stay to the best waiting story, however weak.
-- SPEC.md gives no numbers and no layout. Those in README.md are mine.
+None.
 
 ## Rules that must always hold
 1. A story appears at most once on any edition of the page.
 2. A withdrawn story leaves immediately, even if it's pinned.
 3. Otherwise, only an editor or breaking news can displace a story before its minimum stay ends.
 4. A pinned story is where the editor put it.
-5. Breaking news gets on the page at once, unless pins and other breaking news hold all of its slots.
-6. Only an editor or breaking news can put a topic over its limit, and a nation's slots show only that nation's stories.
-7. The report shows every page that differs, and gives a true reason for every move.
+5. In no minute is a breaking story that hasn't been withdrawn off the page while a slot of its section has neither a pin nor a story that broke at least as recently.
+6. Breaking news never takes a pinned story's slot, and takes another breaking story's only if it's newer and has nowhere else to go.
+7. Only an editor or breaking news can put a topic over its limit, and a nation's slots show only that nation's stories.
+8. The report shows every page that differs, and gives a true reason for every move.
 
 ## Other rules
+- The rules above are for the new placement. The old module has no minimum stay, and the report counts each stay that it cuts short. It does keep the first two rules, and the replay stops if it ever doesn't.
+- Each side has its own copy of the old module, which remembers that side's pages, since a story is marked down for its time on show. The formula is the same, and the new side sees the scores that it would see after taking over.
+- The numbers and the layout are those in README.md.
+- A stay is in one slot, so a move to another is a displacement. A pin or breaking news displaces only the story whose slot it takes, and nothing is pushed down.
+- No story leaves its slot during its stay to replace a withdrawn lead, unless an editor pins it there. So if every other story is in its stay, the lead is empty, or goes for a whole stay to the best waiting story, however weak.
 - A withdrawal is final, and removes the story's pin. A later pin or `breaking` for it is reported and has no effect, since an editor may not have heard.
 - A day is refused, with its line number, for a time that goes backwards, a name that's unknown or used twice, or a pin that puts a story in a nation's slot when it isn't that nation's.
 - Events in the same minute are applied in the file's order, and followed by one refresh.
 - A pin replaces the slot's earlier pin, and pinning a story again moves it. Pinning or unpinning a story where it is doesn't restart its stay.
 - A nation's story reaches a UK slot only by a pin, and then leaves the nation's slot. Once it's unpinned, its stay is over and it isn't breaking, it competes for its nation's slots again.
-- A story that's already on the page rises as breaking news only in the minute when it breaks, and not if it's pinned. One that loses its slot to a pin is placed afresh, which may be higher. If several breaking stories are waiting, the latest goes first. Of two that broke in the same minute, it's the one whose first `breaking` of the day came first, whatever their scores.
-- Another `breaking` for a story starts its hour again, and it may rise again in that minute.
+- A story that's already on the page rises as breaking news only in the minute when it breaks, and not if it's pinned. One that loses its slot to a pin is placed afresh, which may be higher, and may cut the lead's stay short. If several breaking stories need a slot, the latest goes first. Of two that broke in the same minute, it's the one whose first `breaking` of the day came first, whatever their scores.
+- A breaking story that has no slot, and finds all of its section held by pins and breaking news, takes the slot of the oldest breaking story there that isn't pinned. That's the one whose latest `breaking` came earliest, and of two in the same minute, the one lower on the page. Scores and stays play no part. If that story didn't break in an earlier minute than it did, it waits.
+- That applies at every refresh. So a breaking story that loses its slot to a pin can replace an older one, and a waiting one replaces an older one as soon as that's unpinned. A story that keeps its slot never rises over other breaking news.
+- A replaced story is breaking until its hour ends, and is placed afresh by the same rules, so it comes back at once if a slot is freed. A nation's story that's replaced in a UK slot goes to its nation's slots as breaking news in the same refresh.
+- Another `breaking` for a story starts its hour again and makes it the newest, and it may rise again in that minute.
 - A displaced story competes at once for any slot that's open, and starts a new stay there.
 - A slot stays empty if no waiting story of its section fits the topic limit. UK stories don't fill a nation's slots, and only the lead is filled from below.
 - Of two waiting stories with the same score, the one published first is preferred.
