@@ -24,8 +24,9 @@ pub fn Draft.start(refresh: Refresh) -> Draft {
   claim identical(result.refresh, refresh)
 
   var placement = edited(refresh)
-  latest_first = refresh.desk.broke_at.keys()
-    .sorted_by(story => -(refresh.desk.broke_at.get(story) else panic("it's a key")))
+
+  // Breaking news replaces only older news, so a story that's replaced still has its turn to come.
+  latest_first = refresh.desk.broke_at.keys().sorted_by(story => -break_time(refresh.desk, story))
   for index, story in latest_first {
     invariant every done in latest_first[..index] {
       rules.is_shown_if_breaking(refresh, placement, done)
@@ -137,18 +138,19 @@ fn break_in(refresh: Refresh, edit next: Placement, story: Str) {
 }
 
 // Where a breaking story should move to, which is the highest slot of its section that isn't
-// reserved. One that's already on the page rises only in the minute when it breaks, so it doesn't
-// creep up as other news cools.
+// reserved. If they all are, one that has no slot may replace older news. One that's already on the
+// page rises only in the minute when it breaks, so it doesn't creep up as other news cools.
 fn breaking_slot(refresh: Refresh, next: Placement, story: Str) -> Slot? {
   claim if result is none { rules.is_shown_if_breaking(refresh, next, story) }
 
   desk = refresh.desk
   if not desk.is_live(story) or not desk.is_breaking(story, refresh.now) { return none }
   section = desk.story(story).section
-  to = try layout.slots.first_where(
+  highest = layout.slots.first_where(
     slot => section_of(slot) == section and not refresh.is_reserved(next, slot)
   )
-  from = next.slot_of(story) else return to
+  from = next.slot_of(story) else return highest else slot_to_replace(desk, next, story)
+  to = try highest
   has_just_broken = desk.broke_at.get(story) == refresh.now
   is_unmoved = refresh.before.story_in(from) == story and not desk.pins.has(from)
   if has_just_broken and is_unmoved and section_of(from) == section and to < from {
@@ -156,6 +158,22 @@ fn breaking_slot(refresh: Refresh, next: Placement, story: Str) -> Slot? {
   } else {
     none
   }
+}
+
+// The slot of the oldest unpinned news in a section that's all reserved, if the story is newer. Of
+// two that broke in the same minute, the one lower on the page goes.
+fn slot_to_replace(desk: Desk, next: Placement, story: Str) -> Slot? {
+  unpinned = desk.story(story).section.slots().filter(slot => not desk.pins.has(slot))
+  oldest = try unpinned.min_by(slot => (break_time_in(desk, next, slot), -slot))
+  if break_time_in(desk, next, oldest) < break_time(desk, story) { oldest } else { none }
+}
+
+fn break_time(desk: Desk, story: Str) -> Int {
+  desk.broke_at.get(story) else panic("the story has broken")
+}
+
+fn break_time_in(desk: Desk, next: Placement, slot: Slot) -> Int {
+  break_time(desk, next.story_in(slot) else panic("the slot has breaking news"))
 }
 
 // Whether a refresh would find a slot for some breaking news, though no editor has acted.

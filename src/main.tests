@@ -6,6 +6,7 @@ import ./totals
 
 const short_day: [u8] = embed "../test/short-day.txt"
 const short_report: [u8] = embed "../test/short-day.out"
+const breaking_days: [(Str, [u8])] = embed "../test/breaking/"
 
 fn days() -> FakeDisk {
   var disk = FakeDisk.new()
@@ -143,14 +144,29 @@ test "it's needless for breaking news to close a gap above it" {
   expect shadow("day") == 0 and has_printed(["Moves 5 3", "Needless moves 1 0"])
 }
 
-test "breaking news that's waiting gets a slot as soon as another story's hour ends" {
+test "a nation's third breaking story doesn't wait for another story's hour to end" {
   Fs.files["day"] = concat([
     "22:01 publish a ni world 3 A\n22:01 breaking a\n",
     "22:02 publish b ni crime 3 B\n22:02 breaking b\n",
     "22:09 publish c ni crime 1 C\n22:09 breaking c\n",
   ])
   expect shadow("day --story c") == 0
-  expect printed().any(line => line.starts_with("new: ni-1 from 23:01"))
+  expect printed().any(line => line.starts_with("new: ni-1 from 22:09"))
+}
+
+test "the whole report of a day on which newer breaking news replaces older" {
+  (name, options) = each(
+    ("crash", "--edition wales"),
+    ("comes-back", "--edition ni"),
+    ("same-minute", "--edition ni"),
+    ("breaks-again", "--story b"),
+    ("unpinned", "--story c"),
+    ("loses-to-pin", "--edition scotland"),
+    ("goes-home", "--story m4"),
+  )
+  files = Map.of_pairs(breaking_days)
+  Fs.files["day"] = copy try files.get("{name}.txt")
+  expect shadow("day {options}") == 0 and Stdout.out == try files.get("{name}.out")
 }
 
 test "--stay and --margin reach the placer" {

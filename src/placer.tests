@@ -180,17 +180,69 @@ test "a story that breaks again may rise again" {
   expect rig.at(5) == "fire a c d e f"
 }
 
-test "a nation's breaking news takes that nation's slots, and waits if they're all reserved" {
+test "a nation's breaking news takes that nation's slots, and replaces the oldest there" {
   var rig = full_page()
   for minute, story in ["one", "two", "three", "four"] {
     rig.break_news(minute, story, "ni weather")
     expect rig.at(minute) == "a b c d e f"
   }
 
-  expect rig.show(:ni) == "one two"
-  rig.tell("withdraw one")
+  expect rig.show(:ni) == "three four" and rig.departures.get(13) == :lost_to_breaking("four")
+  rig.tell("withdraw three")
   _ = rig.at(5)
-  expect rig.show(:ni) == "four two"
+  expect rig.show(:ni) == "two four"
+}
+
+// The UK slots have n1 to n6, which broke in those minutes.
+fn page_of_news() -> Rig {
+  var rig = Rig {}
+  for minute in 1..=6 {
+    rig.break_news(minute, "n{minute}", "uk world")
+    _ = rig.at(minute)
+  }
+
+  rig
+}
+
+test "breaking news replaces the oldest that isn't pinned, whatever its score" {
+  var rig = page_of_news()
+  rig.tell("pin n1 uk-1")
+  rig.scores["n2"] = 900
+  rig.break_news(7, "fire", "uk weather")
+  expect rig.at(7) == "n1 fire n3 n4 n5 n6"
+}
+
+test "of several stories that need a slot, the latest replaces the oldest" {
+  var rig = page_of_news()
+  rig.publish("live", "uk sport", 1)
+  rig.tell("pin live uk-6")
+  rig.break_news(7, "fire", "uk weather")
+  expect rig.at(7) == "fire n6 n3 n4 n5 live"
+}
+
+test "breaking news that keeps its slot doesn't rise over older news, even as it breaks again" {
+  var rig = page_of_news()
+  rig.now = 7
+  rig.tell("breaking n6")
+  expect rig.at(7) == "n1 n2 n3 n4 n5 n6"
+}
+
+test "a nation's story that's replaced in a UK slot replaces only older news at home" {
+  (local_minute, expected) = each((0, "live welsh"), (1, "live local"))
+  var rig = Rig {}
+  rig.publish("live", "wales sport", 1)
+  rig.tell("pin live wales-1")
+  rig.break_news(local_minute, "local", "wales crime")
+  rig.break_news(1, "welsh", "wales weather")
+  rig.tell("pin welsh uk-6")
+  _ = rig.at(1)
+  rig.tell("unpin welsh")
+  for minute in 2..=7 {
+    rig.break_news(minute, "n{minute}", "uk world")
+    _ = rig.at(minute)
+  }
+
+  expect rig.show(:uk) == "n2 n3 n4 n5 n6 n7" and rig.show(:wales) == expected
 }
 
 test "of two stories that break in one minute, the first to have broken that day goes first" {

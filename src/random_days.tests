@@ -71,7 +71,11 @@ fn check_page(record: Record, shown: Showing) {
     if record.withdrawn.has(story) or slot_of(shown, story) is not none { continue }
     for slot in slots_in(record.section(story)) {
       holder = story_in(shown, slot)
-      if record.is_breaking(story) { expect holder is some(other) and record.is_forced(other) }
+      if record.is_breaking(story) {
+        expect holder is some(other)
+          and (record.pinned_to.has(other) or record.break_time(other) >= record.break_time(story))
+      }
+
       if holder is none {
         expect others_on_topic(record, shown, story, slot) >= topic_limit(slot)
       }
@@ -79,7 +83,7 @@ fn check_page(record: Record, shown: Showing) {
   }
 }
 
-// A story keeps its slot for its stay, and for as long as it's breaking.
+// A story keeps its slot for its stay, and while it's breaking unless newer news needs it.
 fn check_stays(change: Change) {
   Change { record, before, shown, .. } = change
   for slot, (story, _) in before {
@@ -89,8 +93,21 @@ fn check_stays(change: Change) {
       expect record.withdrawn.has(story)
         or record.pinned_to.has(story)
         or change.rose_as_it_broke(slot)
+        or (story_in(shown, slot) is some(rival)
+          and record.break_time(rival) > record.break_time(story)
+          and had_nowhere_else(change, rival))
     }
   }
+}
+
+// Pins and breaking news hold all of the story's section, and it couldn't have kept a slot there.
+fn had_nowhere_else(change: Change, story: Str) -> Bool {
+  Change { record, before, shown, .. } = change
+  slots_in(record.section(story)).all(
+    slot => story_in(shown, slot) is some(holder)
+      and record.is_forced(holder)
+      and (story_in(before, slot) != story or record.has_pin_on(slot))
+  )
 }
 
 // Only a pin or breaking news adds to a topic that's at its limit, or brings a story to another

@@ -46,6 +46,8 @@ pub fn Record.is_breaking(self, story: Str) -> Bool {
   @broke_at.get(story) is some(at) and @now - at < 60
 }
 
+pub fn Record.break_time(self, story: Str) -> Int { @broke_at.get(story) else panic("it broke") }
+
 pub fn Record.is_forced(self, story: Str) -> Bool { @pinned_to.has(story) or @is_breaking(story) }
 
 pub fn Record.has_pin_on(self, slot: Slot) -> Bool { @pinned_to.any((_, to) => to == slot) }

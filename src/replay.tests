@@ -13,8 +13,8 @@ test "the page is refreshed at each event and every ten minutes, until midnight"
     == [("23:27", 3, 2), ("23:30", 10, 0), ("23:40", 4, 0), ("23:44", 6, 1), ("23:50", 10, 0)]
 }
 
-test "the end of a story's hour brings a refresh only if breaking news is waiting for its slot" {
-  (third, expected) = each(("ni", "23:00 23:01 23:10"), ("wales", "23:00 23:10 23:20"))
+test "the end of a story's hour brings no refresh, even if breaking news has been waiting" {
+  third = each("ni", "wales")
   var seen = List<Text>(), text = ""
   for (time, story, section) in [
     ("22:01", "a", "ni"),
@@ -25,7 +25,7 @@ test "the end of a story's hour brings a refresh only if breaking news is waitin
   }
 
   each_frame(text, frame => if frame.at >= 23 * 60 { seen.push(events.clock(frame.at)) })
-  expect seen.first_items(3).join(" ") == expected
+  expect seen.first_items(3).join(" ") == "23:00 23:10 23:20"
 }
 
 test "an empty day has no refreshes" {
