@@ -1,7 +1,7 @@
 // These tests run the real main, and the real Python module, on a simulated machine.
 import system { FakeDisk, FakeEnv, FakeLog, FakeStdout }
 import ./python { Python }
-import ./random_days { random_day }
+import ./random_days { breaking_night, random_day }
 import ./totals
 
 const short_day: [u8] = embed "../test/short-day.txt"
@@ -72,6 +72,11 @@ test "a random day's totals agree with a count of its pages" (
 ) {
   set_time_limit(240s)
   check_totals(random_day(seed), Policy { stay: 1 + Int(stay) % 45, margin: margin % 40 }, edition)
+}
+
+test "the totals of a night of breaking news agree with a count of its pages" (seed: u64) {
+  set_time_limit(240s)
+  check_totals(breaking_night(seed), Policy {}, none)
 }
 
 test "the invented day's totals agree with a count of its pages" {

@@ -1,6 +1,7 @@
 // Replays generated days through the real Python module and the new placer, and checks each page
 // against NOTES.md's rules.
 import random
+import ./breaking
 import ./day { Day }
 import ./layout { slot_name }
 import ./placer { Policy }
@@ -53,6 +54,42 @@ pub fn random_day(seed: u64) -> Text {
     }
 
     minute += if rng.below(80) == 0 { rng.below(70) } else { rng.below(pace) }
+  }
+
+  text
+}
+
+// A night on which there's more breaking news than there are slots, in the UK and in one nation.
+// Stories break again and again, often in one minute, and pins are brief, so that the nation's
+// breaking news is left in UK slots.
+pub fn breaking_night(seed: u64) -> Text {
+  var rng = random.new(seed), text = "", minute = 22 * 60, pinned = List<Int>()
+  sections = List.filled_by(16, index => if index < 10 { "uk" } else { "wales" })
+  for index, section in sections {
+    topic = ["sport", "world", "crime", "weather"][rng.below(4)]
+    text.add("22:00 publish s{index} {section} {topic} {rng.between(1, 5)} Words\n")
+  }
+
+  while minute < 24 * 60 {
+    story = rng.below(sections.size)
+    line = match rng.below(40) {
+      0..=21 => "breaking s{story}"
+      22..=29 => {
+        pinned.push(story)
+        slot = if rng.below(4) > 0 {
+          "uk-{rng.between(1, 6)}"
+        } else {
+          "{sections[story]}-{rng.between(1, 2)}"
+        }
+
+        "pin s{story} {slot}"
+      }
+      30..=38 => "unpin s{pinned.pop() else story}"
+      else => "withdraw s{story}"
+    }
+
+    text.add("{events.clock(minute)} {line}\n")
+    minute += if rng.below(80) == 0 { rng.below(70) } else { rng.below(3) }
   }
 
   text
@@ -165,6 +202,7 @@ fn check_day(text: Str, policy: Policy) {
     check_page(record, new_next)
     change = Change { record, before: new_page, shown: new_next, outcome: frame.new_side, policy }
     check_stays(change)
+    breaking.check_slots(change)
     check_topics_and_sections(change)
     check_freshness(change)
     reasons.check_new(change)
@@ -181,6 +219,11 @@ fn check_day(text: Str, policy: Policy) {
 test "every page of a random day keeps the rules" (seed: u64, stay: u8, margin: u8) {
   set_time_limit(120s)
   check_day(random_day(seed), Policy { stay: 1 + Int(stay) % 45, margin: margin % 40 })
+}
+
+test "every page of a night of breaking news keeps the rules" (seed: u64, stay: u8, margin: u8) {
+  set_time_limit(120s)
+  check_day(breaking_night(seed), Policy { stay: 1 + Int(stay) % 45, margin: margin % 40 })
 }
 
 const invented_day: Str = embed "../days/storm-day.txt"
