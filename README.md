@@ -41,7 +41,7 @@ Here's part of the Welsh edition's day. A `*` marks a slot that differs.
 It exits with 0 whether or not the pages differ, 1 if the Python module raises an error or its answer breaks a rule, 2 for a bad day or option or if out/ is incomplete, and 3 if the report couldn't be written. A closed pipe ends it quietly with 141. If Python's process dies, or returns a value of the wrong type or range, it stops with 101 and a trace.
 
 ## The page
-England, Scotland, Wales and Northern Ireland each have an edition. It shows six UK slots, `uk-1` (the lead) to `uk-6`, and then two of its own, such as `wales-1` and `wales-2`. The page is refreshed every ten minutes and at each event, from the day's first event until midnight. If breaking news is waiting for a slot on the new page, both sides are also refreshed as soon as one is free.
+England, Scotland, Wales and Northern Ireland each have an edition. It shows six UK slots, `uk-1` (the lead) to `uk-6`, and then two of its own, such as `wales-1` and `wales-2`. The page is refreshed every ten minutes and at each event, from the day's first event until midnight.
 
 The old module, legacy/homepage.py, scores a story by its priority, its age, its readers and its time on show. Then it sorts the whole page again. The new placement starts from the page before, and at each refresh:
 

@@ -176,14 +176,6 @@ fn break_time_in(desk: Desk, next: Placement, slot: Slot) -> Int {
   break_time(desk, next.story_in(slot) else panic("the slot has breaking news"))
 }
 
-// Whether a refresh would find a slot for some breaking news, though no editor has acted.
-pub fn has_slot_for_news(refresh: Refresh) -> Bool {
-  claim result or rules.keeps_no_news_waiting(refresh.before, refresh.desk, refresh.now)
-
-  unchanged = Placement.keeping(refresh.before)
-  refresh.desk.broke_at.any((story, _) => breaking_slot(refresh, unchanged, story) is not none)
-}
-
 // Whether scores may decide who has this slot. A story that has only just been given it is at the
 // start of its stay.
 pub fn Draft.is_open(self, slot: Slot) -> Bool {

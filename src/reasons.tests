@@ -6,18 +6,16 @@ import ./record {
   Change, Showing, others_on_topic, section_name, slot_of, slots_in, story_in, topic_limit,
 }
 
-// While the desk does nothing, it isn't blamed for the page's own movement. The one move that it
-// can still force is when breaking news that was waiting replaces a story that isn't breaking.
+// While the desk does nothing, it isn't blamed for the page's own movement.
 fn check_idle_desk(change: Change) {
-  Change { record, before, outcome, .. } = change
+  Change { record, outcome, .. } = change
   if record.acted_at == record.now { return }
   for move in outcome.moves {
-    left = move.left else continue
     expect move.came?.reason is not some(:pinned | :breaking)
+    left = move.left else continue
     expect match left.reason {
-      :lost_to_breaking(rival) =>
-        slot_of(before, rival) is none and not record.is_breaking(move.story)
-      :withdrawn | :pinned_elsewhere | :lost_to_pin(_) | :rose_as_breaking => false
+      :withdrawn | :pinned_elsewhere | :lost_to_pin(_) => false
+      :lost_to_breaking(_) | :rose_as_breaking => false
       :rose_to_lead | :outscored_by(_) | :over_topic_limit | :pin_ended | :sorted => true
     }
   }

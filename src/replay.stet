@@ -1,7 +1,6 @@
 // Runs a day through the old placement and the new, a refresh at a time.
 import ./day { Day }
 import ./desk { Desk }
-import ./draft
 import ./events { Event, Minute, TimedEvent, day_minutes }
 import ./layout { Edition, Slot }
 import ./legacy { Legacy }
@@ -10,8 +9,7 @@ import ./placer { Policy }
 import ./python { Score, Spell }
 import ./rules { Refresh }
 
-// The page is refreshed this often, in each minute that has an event, and as soon as there's a slot
-// for breaking news that's waiting.
+// The page is refreshed this often, and in each minute that has an event.
 const refresh_minutes = 10
 
 // What one side did at a refresh.
@@ -124,7 +122,7 @@ pub fn Replay.run<E>(edit self, day: Day, visit: fn(Frame) fails E) {
     news = day.events[heard..due]
     next_event = day.events.get(due)?.at else day_minutes
     latest = @refresh(now, news)
-    next = @next_refresh(now, min(next_event, now - now % refresh_minutes + refresh_minutes))
+    next = min(next_event, now - now % refresh_minutes + refresh_minutes)
     show(
       Frame {
         at: now,
@@ -140,31 +138,6 @@ pub fn Replay.run<E>(edit self, day: Day, visit: fn(Frame) fails E) {
     heard = due
     now = Minute.of(next) else return
   }
-}
-
-// It's `scheduled`, unless a story's hour ends before then and frees a slot for other breaking
-// news.
-fn Replay.next_refresh(self, now: Minute, scheduled: Int) -> Int {
-  proved require now < scheduled <= day_minutes
-  claim now < result <= scheduled
-  claim every minute: Minute {
-    if now < minute < result {
-      rules.keeps_no_news_waiting(@new_side.latest.page, @desk, minute)
-    }
-  }
-
-  for minute in now + 1..scheduled {
-    refresh = Refresh {
-      before: @new_side.latest.page,
-      desk: @desk,
-      now: minute,
-      stay: @policy.stay,
-    }
-
-    if draft.has_slot_for_news(refresh) { return minute }
-  }
-
-  scheduled
 }
 
 // Every frame goes through here, so that claims can name it.
@@ -206,7 +179,11 @@ fn Replay.refresh(edit self, now: Minute, news: [TimedEvent]) -> List<Heard> {
   }
 
   claim if succeeds {
-    rules.keeps_no_news_waiting(@new_side.latest.page, @desk, now)
+    every minute: Minute {
+      if minute >= now {
+        rules.keeps_no_news_waiting(@new_side.latest.page, @desk, minute)
+      }
+    }
   }
 
   claim if succeeds {
