@@ -32,6 +32,10 @@ pub fn Draft.start(refresh: Refresh) -> Draft {
       rules.is_shown_if_breaking(refresh, placement, done)
     }
 
+    invariant every waiting in latest_first[index..] {
+      has_placed_no_older(refresh, placement, waiting)
+    }
+
     break_in(refresh, edit placement, story)
   }
 
@@ -58,9 +62,21 @@ spec fn has_only_forced_arrivals(refresh: Refresh, next: Placement) -> Bool {
   }
 }
 
+// All the breaking news that has been placed so far is at least as recent as this story.
+spec fn has_placed_no_older(refresh: Refresh, next: Placement, story: Str) -> Bool {
+  every slot: Slot {
+    if next.story_in(slot) is some(holder) and refresh.before.story_in(slot) != holder {
+      refresh.desk.pins.has(slot) or rules.is_as_recent(refresh.desk, holder, story)
+    }
+  }
+}
+
 // The page before, with the withdrawals and pins carried out.
 fn edited(refresh: Refresh) -> Placement {
   claim keeps_editors_rules(refresh, result)
+  claim every slot: Slot {
+    refresh.desk.pins.has(slot) or result.story_in(slot) == left_alone(refresh, slot)
+  }
 
   var placement = Placement.keeping(refresh.before)
   for slot, occupant in refresh.before.occupants {
@@ -122,19 +138,70 @@ spec fn left_alone(refresh: Refresh, slot: Slot) -> Str? {
 }
 
 fn break_in(refresh: Refresh, edit next: Placement, story: Str) {
-  proved require keeps_editors_rules(refresh, next)
+  proved require rules.keeps_nations_apart(refresh.before, refresh.desk)
+  proved require keeps_editors_rules(refresh, next), has_placed_no_older(refresh, next, story)
   claim keeps_editors_rules(refresh, next)
   claim rules.is_shown_if_breaking(refresh, next, story)
   claim every other, _ in refresh.desk.broke_at {
-    if rules.is_shown_if_breaking(refresh, old next, other) {
+    if rules.is_as_recent(refresh.desk, other, story)
+        and rules.is_shown_if_breaking(refresh, old next, other) {
       rules.is_shown_if_breaking(refresh, next, other)
     }
   }
 
+  claim has_placed_no_older(refresh, next, story)
+
   to = breaking_slot(refresh, next, story) else return
+  spec earlier = next
+  prove refresh.desk.stories.get(story)?.section == section_of(to) and not refresh.desk.pins.has(to)
+  prove if refresh.is_reserved(earlier, to) {
+    earlier.slot_of(story) is none
+      and earlier.story_in(to) is some(oldest)
+      and rules.is_newer(refresh.desk, story, oldest)
+      and refresh.before.story_in(to) == oldest
+  }
+
+  prove every slot: Slot {
+    if refresh.before.story_in(slot) == story and earlier.slot_of(story) is none {
+      rules.has_lost_slot(refresh, earlier, story, slot, to)
+    }
+  }
+
   if next.slot_of(story) is some(from) { next.vacate(from, :rose_as_breaking) }
   next.vacate(to, :lost_to_breaking(story))
   next.seat(to, story, :breaking)
+  prove every slot: Slot {
+    next.story_in(slot)
+      == if slot == to {
+        story
+      } else if earlier.story_in(slot) == story {
+        none
+      } else {
+        earlier.story_in(slot)
+      }
+  }
+
+  prove rules.shows_nothing_withdrawn(refresh, next)
+  prove rules.obeys_pins(refresh, next)
+  prove rules.keeps_to_sections(refresh, next)
+  prove has_only_forced_arrivals(refresh, next)
+  prove rules.puts_breaking_news_highest(refresh, next)
+  prove rules.explains_departures(refresh, next)
+  prove rules.explains_arrivals(refresh, next)
+  prove rules.keeps_stays(refresh, next)
+  prove if refresh.is_reserved(earlier, to) {
+    earlier.story_in(to) is some(oldest) and rules.may_replace(refresh, next, story, oldest, to)
+  }
+
+  prove every slot, occupant in refresh.before.occupants {
+    if earlier.story_in(slot) is some(rival)
+        and refresh.desk.is_breaking(occupant.story, refresh.now)
+        and rules.may_replace(refresh, earlier, rival, occupant.story, slot) {
+      next.story_in(slot) == rival and rules.may_replace(refresh, next, rival, occupant.story, slot)
+    }
+  }
+
+  prove rules.holds_breaking_news(refresh, next)
 }
 
 // Where a breaking story should move to, which is the highest slot of its section that isn't
@@ -163,8 +230,46 @@ fn breaking_slot(refresh: Refresh, next: Placement, story: Str) -> Slot? {
 // The slot of the oldest unpinned news in a section that's all reserved, if the story is newer. Of
 // two that broke in the same minute, the one lower on the page goes.
 fn slot_to_replace(desk: Desk, next: Placement, story: Str) -> Slot? {
+  proved require every slot: Slot {
+    if desk.stories.get(story)?.section == section_of(slot) and not desk.pins.has(slot) {
+      next.story_in(slot) is some(holder) and desk.broke_at.has(holder)
+    }
+  }
+
+  claim if result is some(slot) {
+    desk.stories.get(story)?.section == section_of(slot)
+      and not desk.pins.has(slot)
+      and next.story_in(slot) is some(holder)
+      and rules.is_newer(desk, story, holder)
+  }
+
+  claim every other: Slot {
+    if desk.stories.get(story)?.section == section_of(other) and not desk.pins.has(other) {
+      next.story_in(other) is some(holder) and match result {
+        some(slot) => next.story_in(slot) is some(oldest)
+          and (rules.is_newer(desk, holder, oldest)
+            or (rules.is_as_recent(desk, holder, oldest) and other <= slot))
+        none => rules.is_as_recent(desk, holder, story)
+      }
+    }
+  }
+
   unpinned = desk.story(story).section.slots().filter(slot => not desk.pins.has(slot))
+  prove every slot: Slot {
+    if desk.stories.get(story)?.section == section_of(slot) and not desk.pins.has(slot) {
+      unpinned.has(slot)
+    }
+  }
+
   oldest = try unpinned.min_by(slot => (break_time_in(desk, next, slot), -slot))
+  prove every slot in unpinned {
+    break_time_in(desk, next, oldest) <= break_time_in(desk, next, slot)
+  }
+
+  prove every slot in unpinned {
+    break_time_in(desk, next, oldest) < break_time_in(desk, next, slot) or slot <= oldest
+  }
+
   if break_time_in(desk, next, oldest) < break_time(desk, story) { oldest } else { none }
 }
 

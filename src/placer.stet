@@ -35,8 +35,15 @@ pub fn place(
     not desk.withdrawn.has(occupant.story)
   }
 
-  // No breaking news is missing from a page that has a slot for it.
-  claim rules.keeps_no_news_waiting(before.after(result, now), desk, now)
+  // No breaking news is missing from a page that has a slot for it, however long the page is live.
+  claim every minute: Minute {
+    if minute >= now {
+      rules.keeps_no_news_waiting(before.after(result, now), desk, minute)
+    }
+  }
+
+  // Breaking news that no editor has touched loses its slot only to newer news in a full section.
+  claim rules.drops_no_news_needlessly(refresh, before.after(result, now))
 
   // When nothing is pinned, and any breaking news broke earlier and is on the page already, nothing
   // but a withdrawal can move a story during its stay, or restart its clock.

@@ -183,16 +183,61 @@ pub spec fn keeps_stays(refresh: Refresh, next: Placement) -> Bool {
   every slot, occupant in refresh.before.occupants {
     refresh.now >= occupant.since + refresh.stay
       or is_kept_or_called_away(refresh, next, occupant.story, slot)
-      or (next.story_in(slot) is some(rival) and may_break_in(refresh, rival, slot))
+      or (next.story_in(slot) is some(rival) and may_break_in(refresh, next, rival, slot))
   }
 }
 
-// A breaking story keeps its slot even after its stay, and other breaking news can't take it.
+// A breaking story keeps its slot even after its stay, unless newer news has to replace it.
 pub spec fn holds_breaking_news(refresh: Refresh, next: Placement) -> Bool {
   every slot, occupant in refresh.before.occupants {
     not refresh.desk.is_breaking(occupant.story, refresh.now)
       or is_kept_or_called_away(refresh, next, occupant.story, slot)
+      or (next.story_in(slot) is some(rival)
+        and may_replace(refresh, next, rival, occupant.story, slot))
   }
+}
+
+// The rival is newer than the story and has lost any slot that it had. Nor has it another choice.
+pub spec fn may_replace(
+  refresh: Refresh,
+  next: Placement,
+  rival: Str,
+  story: Str,
+  slot: Slot,
+) -> Bool {
+  is_newer(refresh.desk, rival, story)
+    and refresh.desk.stories.get(rival)?.section == section_of(slot)
+    and (every from, occupant in refresh.before.occupants {
+      occupant.story != rival or has_lost_slot(refresh, next, rival, from, slot)
+    })
+    and every other: Slot {
+      section_of(other) != section_of(slot)
+        or refresh.desk.pins.has(other)
+        or (next.story_in(other) is some(holder) and is_as_recent(refresh.desk, holder, rival))
+        or outlasts(refresh, next, other, story, slot)
+    }
+}
+
+// Whether `other` had breaking news that was to be replaced only after the story in `slot`, and
+// still has that or newer news.
+spec fn outlasts(refresh: Refresh, next: Placement, other: Slot, story: Str, slot: Slot) -> Bool {
+  refresh.before.story_in(other) is some(was)
+    and not refresh.desk.withdrawn.has(was)
+    and not refresh.desk.is_pinned(was)
+    and (is_newer(refresh.desk, was, story)
+      or (is_as_recent(refresh.desk, was, story) and other < slot))
+    and next.story_in(other) is some(holder)
+    and is_as_recent(refresh.desk, holder, was)
+}
+
+// Whether both stories have broken, and the first did so in a later minute.
+pub spec fn is_newer(newsdesk: Desk, first: Str, second: Str) -> Bool {
+  newsdesk.broke_at.get(first) is some(a) and newsdesk.broke_at.get(second) is some(b) and a > b
+}
+
+// The same, or in the same minute.
+pub spec fn is_as_recent(newsdesk: Desk, first: Str, second: Str) -> Bool {
+  newsdesk.broke_at.get(first) is some(a) and newsdesk.broke_at.get(second) is some(b) and a >= b
 }
 
 // A story still has its slot, or is withdrawn, or is pinned elsewhere, or has another story's pin
@@ -215,13 +260,30 @@ spec fn may_rise(refresh: Refresh, story: Str, from: Slot, to: Slot) -> Bool {
 }
 
 // Breaking news may come to a slot of its own section. If it was on the page already, it has to
-// have lost its slot to a pin, or else be rising as it breaks.
-spec fn may_break_in(refresh: Refresh, story: Str, to: Slot) -> Bool {
+// have lost its slot, or else be rising as it breaks.
+spec fn may_break_in(refresh: Refresh, next: Placement, story: Str, to: Slot) -> Bool {
   refresh.desk.is_breaking(story, refresh.now)
     and refresh.desk.stories.get(story)?.section == section_of(to)
     and every from, occupant in refresh.before.occupants {
-      occupant.story != story or refresh.desk.pins.has(from) or may_rise(refresh, story, from, to)
+      occupant.story != story
+        or has_lost_slot(refresh, next, story, from, to)
+        or may_rise(refresh, story, from, to)
     }
+}
+
+// A pin has a breaking story's slot, or newer news has its UK slot and it's going to its nation's.
+pub spec fn has_lost_slot(
+  refresh: Refresh,
+  next: Placement,
+  story: Str,
+  from: Slot,
+  to: Slot,
+) -> Bool {
+  refresh.desk.pins.has(from)
+    or (section_of(from) == :uk
+      and section_of(to) != :uk
+      and next.story_in(from) is some(rival)
+      and is_newer(refresh.desk, rival, story))
 }
 
 // Breaking news comes to a slot only if pins and other breaking news have all those above it.
@@ -244,14 +306,17 @@ pub spec fn shows_breaking_news(refresh: Refresh, next: Placement) -> Bool {
   every story, _ in refresh.desk.broke_at { is_shown_if_breaking(refresh, next, story) }
 }
 
-// A breaking story is on the page, unless pins and other breaking news have all of its section.
+// A breaking story is on the page, unless each slot of its section has a pin, or a story that broke
+// at least as recently.
 pub spec fn is_shown_if_breaking(refresh: Refresh, next: Placement, story: Str) -> Bool {
   if refresh.desk.is_breaking(story, refresh.now)
       and not refresh.desk.withdrawn.has(story)
       and refresh.desk.stories.get(story) is some(details)
       and next.slot_of(story) is none {
     every slot: Slot {
-      section_of(slot) != details.section or has_pin_or_breaking_news(refresh, next, slot)
+      section_of(slot) != details.section
+        or refresh.desk.pins.has(slot)
+        or (next.story_in(slot) is some(holder) and is_as_recent(refresh.desk, holder, story))
     }
   } else {
     true
@@ -267,8 +332,31 @@ pub spec fn keeps_no_news_waiting(shown: Page, newsdesk: Desk, minute: Minute) -
       every slot: Slot {
         section_of(slot) != details.section
           or newsdesk.pins.has(slot)
-          or (shown.story_in(slot) is some(holder) and newsdesk.is_breaking(holder, minute))
+          or (shown.story_in(slot) is some(holder) and is_as_recent(newsdesk, holder, story))
       }
+    }
+  }
+}
+
+// If a story that broke earlier leaves a slot during its hour, and not for a pin or a withdrawal,
+// newer news is there, and each slot of the section has a pin or news that's no older than it.
+pub spec fn drops_no_news_needlessly(refresh: Refresh, shown: Page) -> Bool {
+  newsdesk = refresh.desk
+  every slot, occupant in refresh.before.occupants {
+    if newsdesk.broke_at.get(occupant.story) is some(at)
+        and 0 < refresh.now - at < 60
+        and shown.story_in(slot) != occupant.story
+        and not newsdesk.withdrawn.has(occupant.story)
+        and not newsdesk.is_pinned(occupant.story)
+        and not newsdesk.pins.has(slot) {
+      shown.story_in(slot) is some(rival)
+        and is_newer(newsdesk, rival, occupant.story)
+        and every other: Slot {
+          section_of(other) != section_of(slot)
+            or newsdesk.pins.has(other)
+            or (shown.story_in(other) is some(holder)
+              and is_as_recent(newsdesk, holder, occupant.story))
+        }
     }
   }
 }
@@ -328,7 +416,8 @@ pub spec fn is_quiet(refresh: Refresh) -> Bool {
 }
 
 pub proof fn quiet_refresh_keeps_stays(refresh: Refresh, next: Placement) {
-  require keeps_stays(refresh, next), is_quiet(refresh)
+  require keeps_stays(refresh, next), holds_breaking_news(refresh, next), is_quiet(refresh)
+  require shows_nothing_withdrawn(refresh, next)
   claim every slot, occupant in refresh.before.occupants {
     if refresh.now - occupant.since < refresh.stay
         and not refresh.desk.withdrawn.has(occupant.story) {
