@@ -153,24 +153,53 @@ fn break_in(refresh: Refresh, edit next: Placement, story: Str) {
 
   to = breaking_slot(refresh, next, story) else return
   spec earlier = next
-  prove refresh.desk.stories.get(story)?.section == section_of(to) and not refresh.desk.pins.has(to)
-  prove if refresh.is_reserved(earlier, to) {
-    earlier.slot_of(story) is none
-      and earlier.story_in(to) is some(oldest)
-      and rules.is_newer(refresh.desk, story, oldest)
-      and refresh.before.story_in(to) == oldest
-  }
-
-  prove every slot: Slot {
-    if refresh.before.story_in(slot) == story and earlier.slot_of(story) is none {
-      rules.has_lost_slot(refresh, earlier, story, slot, to)
-    }
-  }
-
   if next.slot_of(story) is some(from) { next.vacate(from, :rose_as_breaking) }
   next.vacate(to, :lost_to_breaking(story))
   next.seat(to, story, :breaking)
-  prove every slot: Slot {
+  proof breaking_in_keeps_rules(refresh, earlier, next, story, to)
+}
+
+// The story may take `to`. Either that isn't reserved, or it has the oldest news in a full section.
+spec fn may_take(refresh: Refresh, next: Placement, story: Str, to: Slot) -> Bool {
+  desk = refresh.desk
+  desk.is_live(story)
+    and desk.is_breaking(story, refresh.now)
+    and desk.stories.get(story)?.section == section_of(to)
+    and (if next.slot_of(story) is some(from) {
+      refresh.before.story_in(from) == story and rules.may_rise(refresh, story, from, to)
+    } else {
+      true
+    })
+    and (not refresh.is_reserved(next, to)
+      or (next.slot_of(story) is none
+        and is_oldest_news(desk, next, to)
+        and next.story_in(to) is some(oldest)
+        and rules.is_newer(desk, story, oldest)))
+}
+
+// The slot has no pin, and each other of its section has a pin, or news that's to go after its own.
+spec fn is_oldest_news(desk: Desk, next: Placement, slot: Slot) -> Bool {
+  not desk.pins.has(slot) and next.story_in(slot) is some(oldest) and every other: Slot {
+    section_of(other) != section_of(slot)
+      or desk.pins.has(other)
+      or (next.story_in(other) is some(holder)
+        and (rules.is_newer(desk, holder, oldest)
+          or (rules.is_as_recent(desk, holder, oldest) and other <= slot)))
+  }
+}
+
+proof fn breaking_in_keeps_rules(
+  refresh: Refresh,
+  earlier: Placement,
+  next: Placement,
+  story: Str,
+  to: Slot,
+) {
+  require rules.keeps_nations_apart(refresh.before, refresh.desk)
+  require rules.shows_nothing_withdrawn(refresh, earlier), rules.obeys_pins(refresh, earlier)
+  require rules.keeps_stays(refresh, earlier), rules.holds_breaking_news(refresh, earlier)
+  require has_placed_no_older(refresh, earlier, story), may_take(refresh, earlier, story, to)
+  require every slot: Slot {
     next.story_in(slot)
       == if slot == to {
         story
@@ -181,18 +210,23 @@ fn break_in(refresh: Refresh, edit next: Placement, story: Str) {
       }
   }
 
-  prove rules.shows_nothing_withdrawn(refresh, next)
-  prove rules.obeys_pins(refresh, next)
-  prove rules.keeps_to_sections(refresh, next)
-  prove has_only_forced_arrivals(refresh, next)
-  prove rules.puts_breaking_news_highest(refresh, next)
-  prove rules.explains_departures(refresh, next)
-  prove rules.explains_arrivals(refresh, next)
-  prove rules.keeps_stays(refresh, next)
-  prove if refresh.is_reserved(earlier, to) {
-    earlier.story_in(to) is some(oldest) and rules.may_replace(refresh, next, story, oldest, to)
+  claim rules.keeps_stays(refresh, next), rules.holds_breaking_news(refresh, next)
+
+  // If the story has no slot, it has lost any that it had.
+  prove every slot: Slot {
+    if refresh.before.story_in(slot) == story and earlier.slot_of(story) is none {
+      rules.has_lost_slot(refresh, earlier, story, slot, to)
+    }
   }
 
+  // A story that it replaces had that slot before this refresh, since none that has come is older.
+  prove if refresh.is_reserved(earlier, to) {
+    earlier.story_in(to) is some(oldest)
+      and refresh.before.story_in(to) == oldest
+      and rules.may_replace(refresh, next, story, oldest, to)
+  }
+
+  // The earlier replacements are still allowed.
   prove every slot, occupant in refresh.before.occupants {
     if earlier.story_in(slot) is some(rival)
         and refresh.desk.is_breaking(occupant.story, refresh.now)
@@ -200,8 +234,6 @@ fn break_in(refresh: Refresh, edit next: Placement, story: Str) {
       next.story_in(slot) == rival and rules.may_replace(refresh, next, rival, occupant.story, slot)
     }
   }
-
-  prove rules.holds_breaking_news(refresh, next)
 }
 
 // Where a breaking story should move to, which is the highest slot of its section that isn't
@@ -209,6 +241,7 @@ fn break_in(refresh: Refresh, edit next: Placement, story: Str) {
 // page rises only in the minute when it breaks, so it doesn't creep up as other news cools.
 fn breaking_slot(refresh: Refresh, next: Placement, story: Str) -> Slot? {
   claim if result is none { rules.is_shown_if_breaking(refresh, next, story) }
+  claim if result is some(to) { may_take(refresh, next, story, to) }
 
   desk = refresh.desk
   if not desk.is_live(story) or not desk.is_breaking(story, refresh.now) { return none }
@@ -238,18 +271,13 @@ fn slot_to_replace(desk: Desk, next: Placement, story: Str) -> Slot? {
 
   claim if result is some(slot) {
     desk.stories.get(story)?.section == section_of(slot)
-      and not desk.pins.has(slot)
-      and next.story_in(slot) is some(holder)
-      and rules.is_newer(desk, story, holder)
-  }
-
-  claim every other: Slot {
-    if desk.stories.get(story)?.section == section_of(other) and not desk.pins.has(other) {
-      next.story_in(other) is some(holder) and match result {
-        some(slot) => next.story_in(slot) is some(oldest)
-          and (rules.is_newer(desk, holder, oldest)
-            or (rules.is_as_recent(desk, holder, oldest) and other <= slot))
-        none => rules.is_as_recent(desk, holder, story)
+      and is_oldest_news(desk, next, slot)
+      and next.story_in(slot) is some(oldest)
+      and rules.is_newer(desk, story, oldest)
+  } else {
+    every slot: Slot {
+      if desk.stories.get(story)?.section == section_of(slot) and not desk.pins.has(slot) {
+        next.story_in(slot) is some(holder) and rules.is_as_recent(desk, holder, story)
       }
     }
   }

@@ -253,7 +253,7 @@ spec fn is_kept_or_called_away(refresh: Refresh, next: Placement, story: Str, sl
 }
 
 // A story rises only in the minute when it breaks, and only within its section.
-spec fn may_rise(refresh: Refresh, story: Str, from: Slot, to: Slot) -> Bool {
+pub spec fn may_rise(refresh: Refresh, story: Str, from: Slot, to: Slot) -> Bool {
   refresh.desk.broke_at.get(story) == refresh.now
     and to < from
     and section_of(to) == section_of(from)
