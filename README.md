@@ -46,7 +46,7 @@ England, Scotland, Wales and Northern Ireland each have an edition. It shows six
 The old module, legacy/homepage.py, scores a story by its priority, its age, its readers and its time on show. Then it sorts the whole page again. The new placement starts from the page before, and at each refresh:
 
 1. Withdrawn stories leave, and pinned ones take their slots.
-2. Breaking news takes the highest slot of its section that has no pin or other breaking news. It's breaking for an hour, and scores can't move it meanwhile.
+2. Breaking news takes the highest slot of its section that has no pin or other breaking news. If there's none, a story that has no slot replaces the oldest unpinned breaking story there, so long as that broke in an earlier minute. It's breaking for an hour, and scores can't move it meanwhile.
 3. Every other story keeps its slot for a minimum stay of 30 minutes (`--stay`).
 4. After its stay, a story can be replaced by one that outscores it by more than 15% (`--margin`). The best story that's free to move may take the lead. Any other newcomer takes a gap or the weakest story's slot, and nothing is reordered.
 5. A topic may have two UK slots, and one of each nation's. Pins and breaking news can go over that, and then the topic's weakest story goes when its stay ends.
@@ -71,7 +71,9 @@ These hold for every page that the new side shows, all through any day, whatever
 - No story is on it from the minute that the day withdraws it, even one that was pinned.
 - A story keeps its slot until its minimum stay ends, unless it's withdrawn, an editor pins it elsewhere or pins another story there, breaking news takes the slot, or it rises in the minute when it breaks.
 - Each story that's pinned is in the slot that it's pinned to.
-- In every minute, a breaking story that hasn't been withdrawn is on it, unless pins and other breaking news hold every slot of its section. Pins aside, it comes to the highest slot that they don't hold. Once it's on the page, it moves during its hour only for a pin or a withdrawal, or to rise in the minute when it breaks.
+- In every minute, a breaking story that hasn't been withdrawn is on it, unless each slot of its section has a pin or a story that broke at least as recently. Pins aside, it comes to a slot only if pins and other breaking news hold all those above it in its section.
+- Once it's on the page, a breaking story leaves its slot during its hour only for a pin or a withdrawal, to rise in the minute when it breaks, or because breaking news replaces it.
+- Breaking news replaces a breaking story only if it broke in a later minute, has no slot of its own to keep, and finds all of its section held by pins and breaking news. The story that goes is the oldest there that isn't pinned, or the lower of two that broke in one minute.
 - A nation's slots show only that nation's stories, and a story comes to a slot outside its section only by a pin.
 - A story that comes to a slot without a pin or breaking news leaves its topic within the limit. The exception is a rise to the lead from another UK slot, which adds nothing to the topic.
 - A slot is empty only if its section has no waiting story that would fit the topic limit.
@@ -89,10 +91,11 @@ The proofs start from a day that has been read, and stop at the pages and reason
 
 **Only tested:**
 - That better stories do get on the page, in the slots described above, and that a story leaves once it's free to if its topic is over the limit or its pin to a UK slot has ended.
+- The order in which several breaking stories take the slots that are free, and which of two that broke in the same minute gets a slot. Also that a story does rise as it breaks.
 - The new side's other reasons, all of the old side's, and the list of moves that's made from them.
 - Which moves are needless, the totals, and what's printed.
 - Reading a day and the options, the layout, what Python is told, and all of the Python.
 
-For those, the invented day and random ones are run through the real module. Each page and reason is checked against a separate statement of the rules, and each figure of the summary against a separate count of the pages. A random day's moves and differing pages are also checked as they're printed. The printed figures and pages are tried with and without `--edition`.
+For those, the invented day and random ones are run through the real module. Each page and reason is checked against a separate statement of the rules, and each figure of the summary against a separate count of the pages. The slots of the new side's breaking news are compared with a plain model's, and some of the days have more of it than there are slots. A random day's moves and differing pages are also checked as they're printed. The printed figures and pages are tried with and without `--edition`.
 
 The invented day takes a fraction of a second. A day of 20,000 stories with a refresh in every minute takes over three minutes, nearly all of it in Python's scoring.
