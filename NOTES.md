@@ -12,12 +12,14 @@ None.
 6. Breaking news never takes a pinned story's slot, and takes another breaking story's only if it's newer and has nowhere else to go.
 7. Only an editor or breaking news can put a topic over its limit, and a nation's slots show only that nation's stories.
 8. The report shows every page that differs, and gives a true reason for every move.
+9. With `--overtake`, no refresh leaves a movable story below a movable story of its section that it outscores by more than PERCENT. A story is movable if it isn't in uk-1, isn't pinned, isn't breaking, and either has finished its stay or has come to its slot in this refresh.
+10. Overtaking never cuts a stay short, never moves the lead, a pinned story or breaking news, and never changes which stories that refresh shows on any edition.
 
 ## Other rules
 - The rules above are for the new placement. The old module has no minimum stay, and the report counts each stay that it cuts short. It does keep the first two rules, and the replay stops if it ever doesn't.
 - Each side has its own copy of the old module, which remembers that side's pages, since a story is marked down for its time on show. The formula is the same, and the new side sees the scores that it would see after taking over.
 - The numbers and the layout are those in README.md.
-- A stay is in one slot, so a move to another is a displacement. A pin or breaking news displaces only the story whose slot it takes, and nothing is pushed down.
+- A stay is in one slot, so a move to another is a displacement. A pin or breaking news displaces only the story whose slot it takes, and nothing is pushed down. With `--overtake`, the story that it displaced may then overtake others.
 - No story leaves its slot during its stay to replace a withdrawn lead, unless an editor pins it there. So if every other story is in its stay, the lead is empty, or goes for a whole stay to the best waiting story, however weak.
 - A withdrawal is final, and removes the story's pin. A later pin or `breaking` for it is reported and has no effect, since an editor may not have heard.
 - A day is refused, with its line number, for a time that goes backwards, a name that's unknown or used twice, or a pin that puts a story in a nation's slot when it isn't that nation's.
@@ -32,11 +34,16 @@ None.
 - A displaced story competes at once for any slot that's open, and starts a new stay there.
 - A slot stays empty if no waiting story of its section fits the topic limit. UK stories don't fill a nation's slots, and only the lead is filled from below.
 - Of two waiting stories with the same score, the one published first is preferred.
+- Overtaking comes after the rest of a refresh, and goes once down each section's slots that hold movable stories. At each, the best-scoring movable story lower in the section, or the higher of two with the same score, swaps with the one there if it outscores it by more than PERCENT, whatever lies between them. The story that goes down may swap again. Empty slots take no part.
+- A swap adds nothing to a topic, so it's allowed even when a topic is over its limit.
+- Readers see only the finished page. So a story makes one move at most in a refresh, and starts a new stay where it ends. One that ends where it began hasn't moved, and its stay goes on, though other stories' reasons may name it. Its history, in `--story` and in its score, has only the finished pages.
+- A move's reason is whatever the refresh gave that story before overtaking, and then a clause for each of its swaps, in order: "overtakes steel, 500 to 270" or "overtaken by rescue, 500 to 270".
 - The report has an entry for each refresh with a move or an event other than `readers`. Pages that differ are printed side by side whenever either has changed, with the slots of the editions that differ.
 - `--edition` limits the moves, pages and totals to that edition's slots. The desk's events are all still shown.
 - A move counts for an edition if either of its slots is on that edition, and is judged as a whole.
-- A move is forced if the story is withdrawn or pinned, rises in the minute when it breaks, or loses its slot to a pin or to breaking news that needed a slot. Ending a pin forces nothing. A return isn't a bounce if the leaving was forced, or if the story is pinned or is breaking news that needed a slot.
+- A move is forced if the story is withdrawn or pinned, rises in the minute when it breaks, or loses its slot to a pin or to breaking news that needed a slot. That holds wherever swaps then take it. Ending a pin forces nothing, and nor does a swap. A return isn't a bounce if the leaving was forced, or if the story is pinned or is breaking news that needed a slot.
 - Breaking news needs a slot if it has just broken, if it had none in its section, or if it lost its own to a pin or to other such news. The old module also moves it up into a gap, and orders the stories that broke in one minute by score. Those moves are "re-sorted while it's breaking", and are judged like any other.
 - A needless move is counted as the first that fits of a stay cut short, a bounce and a shuffle.
 - The average age is over each minute of each filled slot, with a UK slot counted once, and is rounded down. A pair of differing pages is counted once, however long it lasts.
+- A side's time out of order is the minutes in which some story outscores one above it, in the same section's slots, by more than 50%. Pinned and breaking stories are left out, but the lead and stories in their stays count. A page is judged at each refresh, by that side's own scores, and that holds until the next, even if a story stops being breaking news meanwhile. A minute counts once, however many pairs or sections are out of order.
 - `--stay` also sets the stay by which the old side is judged.
