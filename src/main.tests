@@ -174,6 +174,19 @@ test "the whole report of a day on which newer breaking news replaces older" {
   expect shadow("day {options}") == 0 and Stdout.out == try files.get("{name}.out")
 }
 
+test "the time out of order is counted for each side, in the editions that are shown" {
+  (options, minutes) = each(("", 15), ("--edition wales", 15), ("--edition scotland", 0))
+  expect shadow("welsh {options}") == 0 and has_printed(["Time out of order 0 min {minutes} min"])
+}
+
+test "a page that's in order at a refresh counts as in order until the next" {
+  Fs.files["day"] =
+    concat(["22:32 publish a ni sport 1 A\n22:32 breaking a\n22:33 publish b ni crime 5 B\n"])
+
+  // The weak story stops being breaking news at 23:32, and the next refresh is at 23:40.
+  expect shadow("day") == 0 and has_printed(["Time out of order 0 min 20 min"])
+}
+
 test "--stay and --margin reach the placer" {
   (options, moves) = each(("", "3 1"), ("--stay 5", "3 3"), ("--stay 5 --margin 900", "3 1"))
   expect shadow("rivals {options}") == 0 and has_printed(["Moves {moves}"])
@@ -198,6 +211,7 @@ test "--story says if a side never showed the story" {
 
 test "an empty day has totals of nothing" {
   expect shadow("empty") == 0 and has_printed(["Moves 0 0", "Average age on show - -"])
+  expect has_printed(["Time out of order 0 min 0 min"])
 }
 
 test "a bad day or option exits with 2, and prints no report" {

@@ -3,10 +3,14 @@ import ./desk { Desk }
 import ./events { Minute }
 import ./layout { Slot, lead, section_of }
 import ./page { Departure, Move, Page }
+import ./python { Score }
 import ./rules { Stay }
 
 // A story that comes back within this long needn't have left.
 const bounce_minutes = 60
+
+// A story that outscores one above it by more than this puts the page out of order.
+const out_of_order_percent = 50
 
 pub type Needless =
   | cut_short(stayed: Int)  // It left before its minimum stay ended.
@@ -53,6 +57,31 @@ pub fn Judge.judge(edit self, move: Move, now: Minute) -> Needless? {
   }
 }
 
+// Whether a story in `slots` is far better than one above it in the same section. Pinned and
+// breaking stories are left out, since it wasn't their scores that placed them.
+pub fn is_out_of_order(
+  page: Page,
+  slots: [Slot],
+  desk: Desk,
+  scores: Map<Text, Score>,
+  now: Minute,
+) -> Bool {
+  var compared = List<(Slot, Int)>()
+  for slot in slots {
+    story = page.story_in(slot) else continue
+    if desk.is_pinned(story) or desk.is_breaking(story, now) { continue }
+    compared.push((slot, scores.get(story) else panic("a story on show has a score")))
+  }
+
+  compared.any(
+    ((upper, upper_score)) => compared.any(
+      ((lower, lower_score)) => upper < lower
+        and section_of(upper) == section_of(lower)
+        and lower_score * 100 > upper_score * (100 + out_of_order_percent)
+    )
+  )
+}
+
 // One side's day. The last two fields are sums over every minute of every filled slot.
 pub data Totals {
   moves: Int = 0,
@@ -60,6 +89,7 @@ pub data Totals {
   cut_short: Int = 0,
   bounces: Int = 0,
   shuffles: Int = 0,
+  minutes_out_of_order: Int = 0,
   slot_minutes: Int = 0,
   age_minutes: Int = 0,
 }

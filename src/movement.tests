@@ -67,3 +67,36 @@ test "a story's age is averaged over each minute that it's on show" {
   totals.add_page(page, layout.slots, desk, 20, 21)
   expect totals.average_age() == 20
 }
+
+// Whether a page with these slots and scores is out of order at that minute. Each story is named
+// for its slot, and the desk hears `news` at midnight.
+fn is_disordered(seats: [(Str, Score)], news: [Str] = [], now: Minute = 0) -> Bool {
+  var desk = Desk.new(), placement = Placement.empty(), scores = Map<Text, Score>()
+  for (name, score) in seats {
+    tell(edit desk, "publish {name} wales world 3 Words")
+    placement.seat(layout.slot_named(name) else panic("it's a slot"), name, :filled_gap)
+    scores[name] = score
+  }
+
+  for line in news { tell(edit desk, line) }
+  is_out_of_order(Page.empty().after(placement, now), layout.slots, desk, scores, now)
+}
+
+fn tell(edit desk: Desk, line: Str) {
+  desk.apply(0, (events.parse_line("00:00 {line}") else panic("the line has an event")).event)
+}
+
+test "a page is out of order if a story outscores any above it in its section by over 50%" {
+  expect not is_disordered([("uk-1", 200), ("uk-2", 300), ("uk-3", 1)])
+  expect is_disordered([("uk-1", 200), ("uk-2", 250), ("uk-6", 301)])
+  expect is_disordered([("wales-1", 0), ("wales-2", 1)])
+  expect not is_disordered([("uk-6", 1), ("wales-1", 900)])
+}
+
+test "pinned and breaking stories can't put a page out of order" {
+  seats: List<(Str, Score)> = [("uk-2", 100), ("uk-3", 900)]
+  story = each("uk-2", "uk-3")
+  expect not is_disordered(seats, ["pin {story} {story}"])
+  expect not is_disordered(seats, ["breaking {story}"], 59)
+  expect is_disordered(seats, ["breaking {story}"], 60)
+}

@@ -70,6 +70,10 @@ pub fn Report.add(edit self, frame: Frame) {
 // Adds the refresh to this side's totals, and returns a row for each move in `slots`.
 fn SideReport.add(edit self, frame: Frame, outcome: Outcome, slots: [Slot]) -> List<List<Text>> {
   @totals.add_page(outcome.page, slots, frame.desk, frame.at, frame.minutes)
+  if movement.is_out_of_order(outcome.page, slots, frame.desk, outcome.scores, frame.at) {
+    @totals.minutes_out_of_order += frame.minutes
+  }
+
   var rows = List<List<Text>>()
   for move in outcome.moves {
     verdict = @judge.judge(move, frame.at)
@@ -142,6 +146,7 @@ pub fn Report.summary(self) -> Text {
       "Average age on show",
       totals => totals.average_age().map(age => wording.minutes(age)) else "-",
     ),
+    @row("Time out of order", totals => wording.minutes(totals.minutes_out_of_order)),
   ]
   var editions: List<List<Text>> = [["", "differing pages", "time apart"]]
   for entry in @editions {

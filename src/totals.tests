@@ -3,13 +3,14 @@
 import ./day { Day }
 import ./layout { Edition, Slot, slot_name }
 import ./placer { Policy }
-import ./record { Change, Record, Showing, section_name, shown_after, slot_of, story_in }
+import ./record { Change, Record, Showing, section_name, shown_after, slot_of, slots_in, story_in }
 import ./replay { Outcome, Replay }
 
 data Departure { story: Text, slot: Slot, at: Int, was_forced: Bool }
 
 type Side {
-  pages: List<Showing> = [],  // There's one for each minute of the day so far.
+  pages: List<Showing> = [],        // There's one for each minute of the day so far.
+  disorder: List<List<Slot>> = [],  // For each minute, the slots with a far weaker story above.
   departures: List<Departure> = [],
   moves: List<Move> = [],
 }
@@ -18,7 +19,10 @@ type Verdict = needed | cut_short | bounce | shuffle
 data Move { from: Slot?, to: Slot?, verdict: Verdict }
 
 fn Side.wait_until(edit self, minute: Int) {
-  while @pages.size < minute { @pages.push(@pages.last() else Showing()) }
+  while @pages.size < minute {
+    @pages.push(@pages.last() else Showing())
+    @disorder.push(@disorder.last() else [])
+  }
 }
 
 fn Side.refresh(edit self, record: Record, outcome: Outcome, policy: Policy) {
@@ -36,7 +40,19 @@ fn Side.refresh(edit self, record: Record, outcome: Outcome, policy: Policy) {
     }
   }
 
+  @disorder.push(layout.slots.filter(slot => is_too_low(change, slot)))
   @pages.push(shown)
+}
+
+fn is_too_low(change: Change, slot: Slot) -> Bool {
+  story = story_in(change.shown, slot) else return false
+  not change.record.is_forced(story)
+    and slots_in(section_name(slot)).any(
+      above => above < slot
+        and story_in(change.shown, above) is some(other)
+        and not change.record.is_forced(other)
+        and 2 * change.score(story) > 3 * change.score(other)
+    )
 }
 
 fn Side.verdict(self, change: Change, story: Str, from: Slot?, to: Slot?) -> Verdict {
@@ -93,6 +109,7 @@ fn Side.figures(self, news_day: Day, edition: Edition?) -> List<Text> {
   }
 
   figures.push(if ages.is_empty() { "-" } else { "{ages.sum() / ages.size} min" })
+  figures.push("{@disorder.count(slots => slots.any(slot => is_on(edition, slot)))} min")
   figures
 }
 
@@ -137,6 +154,7 @@ pub fn summary(text: Str, policy: Policy, edition: Edition?) -> List<Text> {
     "bounces",
     "shuffles",
     "Average age on show",
+    "Time out of order",
   ]
   var lines: List<Text> = [
     "The day, with a minimum stay of {policy.stay} min and a margin of {policy.margin}%",

@@ -78,6 +78,7 @@ The day, with a minimum stay of 30 min and a margin of 15%
     bounces                 0       0
     shuffles                0       0
   Average age on show  26 min  26 min
+  Time out of order     0 min   0 min
 
                     differing pages  time apart
   England                         2      47 min

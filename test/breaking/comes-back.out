@@ -58,6 +58,7 @@ The day, with a minimum stay of 30 min and a margin of 15%
     bounces                 0       0
     shuffles                0       0
   Average age on show  13 min  13 min
+  Time out of order     0 min   0 min
 
                     differing pages  time apart
   Northern Ireland                2      19 min

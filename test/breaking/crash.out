@@ -28,6 +28,7 @@ The day, with a minimum stay of 30 min and a margin of 15%
     bounces                0      0
     shuffles               0      0
   Average age on show  7 min  7 min
+  Time out of order    0 min  0 min
 
          differing pages  time apart
   Wales                0       0 min
