@@ -421,6 +421,23 @@ pub fn Draft.promote(edit self, from: Slot) {
   win(edit @placement, lead, story)
 }
 
+// Whether a slot has a story that may overtake or be overtaken. Readers haven't yet seen one that
+// has only just come to its slot, so it has no stay there to finish.
+pub fn Draft.is_movable(self, slot: Slot) -> Bool {
+  story = @placement.story_in(slot) else return false
+  slot != lead
+    and not @refresh.is_reserved(@placement, slot)
+    and (@refresh.before.story_in(slot) != story or @is_open(slot))
+}
+
+// Lets the story in `lower` overtake the one in `upper` for its score.
+pub fn Draft.swap(edit self, upper: Slot, lower: Slot) {
+  proved require upper < lower and section_of(upper) == section_of(lower)
+  proved require @is_movable(upper) and @is_movable(lower)
+
+  @placement.swap(upper, lower)
+}
+
 fn win(edit next: Placement, slot: Slot, story: Str) {
   proved require next.slot_of(story) is none
 

@@ -57,6 +57,12 @@ test "changing slots is a shuffle, unless it's to or from the lead or another se
     is none
 }
 
+test "a swap forces nothing" {
+  expect verdict([(40, changes(2, 0, 3, :swapped))]) == :shuffle
+  expect verdict([(40, changes(2, 0, 3, :swapped)), (70, changes(3, 40, 2, :swapped))])
+    == :bounce(30)
+}
+
 test "a story's age is averaged over each minute that it's on show" {
   var desk = Desk.new(), placement = Placement.empty(), totals = Totals {}
   desk.apply(10, (try events.parse_line("00:10 publish a uk world 3 A")).event)

@@ -8,7 +8,7 @@ pub type Arrival =
   | breaking
   | filled_gap
   | outscored(rival: Text)
-  | stayed              // It was there already, so this isn't the reason for any move.
+  | stayed              // It kept the slot that it had, unless a swap then moved it.
   | sorted              // Only the old module sorts the page.
   | sorted_as_breaking  // It was breaking, but it moved only because of the sorting.
 
@@ -23,9 +23,14 @@ pub type Departure =
   | outscored_by(rival: Text)
   | over_topic_limit
   | pin_ended  // A nation's story was in a UK slot only because of a pin.
+  | swapped    // Nothing but overtaking moved it.
   | sorted
 
-pub data Seat { story: Text, arrival: Arrival }
+// One story's part in a swap.
+pub type Swap = overtook(rival: Text) | overtaken_by(rival: Text)
+
+// `arrival` is how the story got the slot that it had before its `swaps` in this refresh.
+pub data Seat { story: Text, arrival: Arrival, swaps: List<Swap> = [] }
 
 // What either side decides at a refresh. A reason is only read for a slot whose story has changed.
 pub type Placement {
@@ -45,7 +50,7 @@ pub type Page { pub readonly occupants: Map<Slot, Occupant> = Map() }
   }
 
 pub data Left { slot: Slot, since: Minute, reason: Departure }
-pub data Came { slot: Slot, reason: Arrival }
+pub data Came { slot: Slot, reason: Arrival, swaps: List<Swap> = [] }
 
 // A story comes on to the page, goes off it, or does both to change slots.
 pub data Move { story: Text, left: Left?, came: Came? } where left is not none or came is not none
@@ -117,6 +122,19 @@ pub fn Placement.vacate(edit self, slot: Slot, reason: Departure) {
   if @seats.swap_remove(slot) is not none { @departures[slot] = reason }
 }
 
+// The story in `lower` overtakes the one in `upper`. If a slot's story from the page before has
+// left it already, that keeps its reason.
+pub fn Placement.swap(edit self, upper: Slot, lower: Slot) {
+  var rising = @seats.get(lower) else panic("the slot has a story")
+  var falling = @seats.get(upper) else panic("the slot has a story")
+  rising.swaps.push(:overtook(falling.story))
+  falling.swaps.push(:overtaken_by(rising.story))
+  @seats[upper] = rising
+  @seats[lower] = falling
+  _ = @departures.get_or_insert(upper, :swapped)
+  _ = @departures.get_or_insert(lower, :swapped)
+}
+
 // The page that a placement makes. A story's stay goes on for as long as it keeps its slot.
 pub fn Page.after(self, placement: Placement, now: Minute) -> Page {
   claim every slot: Slot { result.story_in(slot) == placement.story_in(slot) }
@@ -159,7 +177,8 @@ pub fn Page.moves_to(self, placement: Placement) -> List<Move> {
   var moves = List<Move>()
   for slot in changed {
     seat = placement.seats.get(slot) else continue
-    moves.push(Move { story: seat.story, left: none, came: Came { slot, reason: seat.arrival } })
+    came = Came { slot, reason: seat.arrival, swaps: seat.swaps }
+    moves.push(Move { story: seat.story, left: none, came })
   }
 
   for slot in changed {

@@ -29,3 +29,32 @@ test "a change of slot is one move, with both reasons" {
     Move { story: "gone", left: Left { slot: 0, since: 10, reason: :withdrawn }, came: none },
   ]
 }
+
+test "swaps keep a story's earlier reasons, and one that ends where it began hasn't moved" {
+  before = Page.empty().after(placing([(2, "a"), (3, "b")]), 10)
+  var next = Placement.keeping(before)
+  next.vacate(2, :over_topic_limit)
+  next.seat(1, "a", :filled_gap)
+  next.seat(2, "new", :filled_gap)
+  next.swap(1, 2)
+  expect before.moves_to(next).map(move => move.story) == ["new"]
+  expect before.after(next, 50).occupants.get(2) == Occupant { story: "a", since: 10 }
+
+  next.swap(2, 3)
+  expect before.moves_to(next)[1..] == [
+    Move {
+      story: "b",
+      left: Left { slot: 3, since: 10, reason: :swapped },
+      came: Came { slot: 2, reason: :stayed, swaps: [:overtook("a")] },
+    },
+    Move {
+      story: "a",
+      left: Left { slot: 2, since: 10, reason: :over_topic_limit },
+      came: Came {
+        slot: 3,
+        reason: :filled_gap,
+        swaps: [:overtaken_by("new"), :overtaken_by("b")],
+      },
+    },
+  ]
+}

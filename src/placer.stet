@@ -13,7 +13,12 @@ pub type Margin = u16
 pub const default_stay: Stay = 30
 pub const default_margin: Margin = 15
 
-pub data Policy { stay: Stay = default_stay, margin: Margin = default_margin }
+// Without `overtake`, no story overtakes another.
+pub data Policy {
+  stay: Stay = default_stay,
+  margin: Margin = default_margin,
+  overtake: Margin? = none,
+}
 
 // `scores` needs an entry for every live story.
 pub fn place(
@@ -66,6 +71,7 @@ pub fn place(
 
   var next = Draft.start(Refresh { before, desk, now, stay: policy.stay })
   compete(edit next, Contest { scores, margin: policy.margin })
+  if policy.overtake is some(margin) { put_in_order(edit next, Contest { scores, margin }) }
   next.placement
 }
 
@@ -119,6 +125,10 @@ fn Contest.ranked(self, desk: Desk) -> List<Text> {
   desk.stories.keys().filter(story => desk.is_live(story)).sorted_by(story => -@score(story))
 }
 
+fn Contest.score_in(self, placement: Placement, slot: Slot) -> Int {
+  @score(placement.story_in(slot) else panic("the slot has a story"))
+}
+
 // Whether a story is good enough for a slot that `holder` is in. Any story beats a gap.
 fn Contest.beats(self, story: Str, holder: Str?) -> Bool {
   rival = holder else return true
@@ -166,7 +176,7 @@ fn could_lead(next: Draft, story: Str) -> Bool {
   }
 }
 
-// The lead is the one slot that a story may move to for its score. The rest are never reordered.
+// Overtaking aside, the lead is the one slot that a story may move to for its score.
 fn choose_lead(edit next: Draft, contest: Contest, ranked: [Text]) {
   proved require every slot: Slot { is_at_home_if_open(next, slot) }
   claim identical(next.refresh, old next.refresh)
@@ -214,4 +224,21 @@ fn offer_a_slot(edit next: Draft, contest: Contest, story: Str) {
   spec earlier = next.placement
   next.award(weakest, story)
   proof rules.newcomer_opens_no_gap(next.refresh.desk, earlier, next.placement, story, weakest)
+}
+
+// Goes once down each section, and lets strong stories overtake weak ones.
+fn put_in_order(edit next: Draft, contest: Contest) {
+  for slot in layout.slots {
+    if overtaker(next, contest, slot) is some(lower) { next.swap(slot, lower) }
+  }
+}
+
+// The slot of the best movable story further down the section, if it may overtake the one in
+// `upper`. Of two with the same score, the one higher on the page is better.
+fn overtaker(next: Draft, contest: Contest, upper: Slot) -> Slot? {
+  if not next.is_movable(upper) { return none }
+  below = section_of(upper).slots().filter(slot => slot > upper and next.is_movable(slot))
+  best = try below.min_by(slot => (-contest.score_in(next.placement, slot), slot))
+  story = next.placement.story_in(best) else panic("the slot has a story")
+  if contest.beats(story, next.placement.story_in(upper)) { best } else { none }
 }

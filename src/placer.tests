@@ -1,5 +1,6 @@
 import ./layout { Section }
-import ./page { Departure }
+import ./page { Departure, Move }
+import ./wording
 
 // A page whose scores are set by hand.
 type Rig {
@@ -7,6 +8,8 @@ type Rig {
   page: Page = Page.empty(),
   scores: Map<Text, Score> = Map(),
   departures: Map<Slot, Departure> = Map(),
+  moves: List<Move> = [],
+  overtake: Margin? = none,
   now: Minute = 0,
 }
 
@@ -23,7 +26,8 @@ fn Rig.publish(edit self, story: Str, section_and_topic: Str, score: Score) {
 // Refreshes the page at that minute, and returns the UK slots.
 fn Rig.at(edit self, now: Minute) -> Text {
   @now = now
-  placement = place(@page, @desk, @scores, now, Policy {})
+  placement = place(@page, @desk, @scores, now, Policy { overtake: @overtake })
+  @moves = @page.moves_to(placement)
   @departures = placement.departures
   @page = @page.after(placement, now)
   @show(:uk)
@@ -353,4 +357,76 @@ test "a withdrawn lead is replaced by the best story that's free to move" {
   rig.publish("spare", "uk science", 1)
   rig.tell("withdraw a")
   expect rig.at(30) == "b spare c d e f"
+}
+
+// The story's move at the latest refresh, if it made one.
+fn Rig.move_of(self, story: Str) -> Text? {
+  move = try @moves.first_where(move => move.story == story)
+  "{wording.route(move)}: {wording.reason(move, @scores)}"
+}
+
+fn overtaking_page() -> Rig { Rig { ..full_page(), overtake: 25 } }
+
+test "a story overtakes only by more than the percentage, and both start new stays" {
+  var rig = overtaking_page()
+  rig.scores["f"] = 250
+  expect rig.at(30) == "a b c d e f"
+  rig.scores["f"] = 251
+  expect rig.at(31) == "a b c d f e"
+  expect rig.move_of("f") == "uk-6 -> uk-5: overtakes e, 251 to 200"
+  expect rig.move_of("e") == "uk-5 -> uk-6: overtaken by f, 251 to 200"
+  rig.scores["e"] = 320
+  expect rig.at(60) == "a b c d f e" and rig.at(61) == "a b c d e f"
+}
+
+test "the higher of two that tie overtakes, and a story that goes down may swap again" {
+  var rig = overtaking_page()
+  rig.scores["b"] = 10
+  rig.scores["c"] = 200
+  rig.scores["f"] = 300
+  expect rig.at(30) == "a d f e c b"
+  expect rig.move_of("b")
+    == "uk-2 -> uk-6: overtaken by d, 300 to 10; overtaken by e, 200 to 10; overtaken by c, 200 to 10"
+  expect rig.move_of("c") == "uk-3 -> uk-5: overtaken by f, 300 to 200; overtakes b, 200 to 10"
+}
+
+test "overtaking passes over the lead, pins, breaking news and gaps" {
+  var rig = overtaking_page()
+  rig.tell("pin a uk-1")
+  rig.tell("pin b uk-2")
+  rig.tell("pin c uk-3")
+  rig.tell("breaking d")
+  _ = rig.at(0)
+  rig.tell("unpin a")
+  rig.tell("unpin b")
+  rig.tell("withdraw e")
+  for story in ["b", "c", "d"] { rig.scores[story] = 1 }
+  rig.scores["f"] = 690
+  rig.overtake = 0
+  expect rig.at(30) == "a f c d - b"
+}
+
+test "a newcomer overtakes at once, but not a story that's in its stay" {
+  var rig = overtaking_page()
+  rig.tell("withdraw c")
+  rig.publish("slight", "uk science", 1)
+  expect rig.at(10) == "a b slight d e f"
+  rig.publish("new", "uk culture", 450)
+  expect rig.at(30) == "a b slight new d e"
+  expect rig.move_of("new") == "off -> uk-4: outscores f, 450 to 100; overtakes d, 450 to 300"
+}
+
+test "stories swap even when their topic is over its limit" {
+  var rig = Rig { overtake: 25 }
+  rig.publish("lead", "uk world", 900)
+  for index, story in ["x", "y", "z"] {
+    rig.publish(story, "uk sport", u32(100 + index * 100))
+    rig.tell("pin {story} uk-{index + 2}")
+  }
+
+  _ = rig.at(0)
+  rig.tell("pin x uk-5")
+  _ = rig.at(20)
+  for story in ["x", "y", "z"] { rig.tell("unpin {story}") }
+  expect rig.at(30) == "lead - z y x -"
 }

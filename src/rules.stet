@@ -388,7 +388,7 @@ spec fn fits_the_facts(
     :rose_as_breaking => any to: Slot {
       next.story_in(to) == story and may_rise(refresh, story, slot, to)
     }
-    :rose_to_lead | :outscored_by(_) | :over_topic_limit | :pin_ended =>
+    :rose_to_lead | :outscored_by(_) | :over_topic_limit | :pin_ended | :swapped =>
       refresh.now >= occupant.since + refresh.stay
     :sorted => false
   }

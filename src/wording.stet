@@ -3,7 +3,7 @@ import printf
 import ./events { Event }
 import ./layout { slot_name }
 import ./movement { Needless }
-import ./page { Came, Left, Move }
+import ./page { Came, Left, Move, Swap }
 import ./python { Score }
 
 pub fn minutes(count: Int) -> Text { "{count} min" }
@@ -29,15 +29,19 @@ pub fn route(move: Move) -> Text {
   "{from} -> {to}"
 }
 
-// Why a story left one slot, and why it came to another.
+// Why a story left one slot, why it came to another, and the swaps that then took it further.
 pub fn reason(move: Move, scores: Map<Text, Score>) -> Text {
   var parts = List<Text>()
   if move.left is some(left) and departure(move, left, scores) is some(words) { parts.push(words) }
-  if move.came is some(came) { parts.push(arrival(move.story, came, scores)) }
+  if move.came is some(came) {
+    if arrival(move.story, came, scores) is some(words) { parts.push(words) }
+    parts += came.swaps.map(swap => overtaking(move.story, swap, scores))
+  }
+
   parts.join("; ")
 }
 
-// It's none if the reason for the story's arrival says it all.
+// It's none if the story's arrival or its swaps say it all.
 fn departure(move: Move, left: Left, scores: Map<Text, Score>) -> Text? {
   match left.reason {
     :withdrawn => "withdrawn"
@@ -48,7 +52,7 @@ fn departure(move: Move, left: Left, scores: Map<Text, Score>) -> Text? {
     :over_topic_limit => "its topic is over the limit"
     :pin_ended => "no longer pinned to a UK slot"
     :rose_to_lead => "the best story free to lead"
-    :pinned_elsewhere | :rose_as_breaking => none
+    :pinned_elsewhere | :rose_as_breaking | :swapped => none
     :sorted => if move.came is none {
       "re-sorted, and its score of {score(move.story, scores)} isn't enough"
     } else {
@@ -57,7 +61,8 @@ fn departure(move: Move, left: Left, scores: Map<Text, Score>) -> Text? {
   }
 }
 
-fn arrival(story: Str, came: Came, scores: Map<Text, Score>) -> Text {
+// It's none if only swaps moved the story.
+fn arrival(story: Str, came: Came, scores: Map<Text, Score>) -> Text? {
   match came.reason {
     :pinned => "pinned by an editor"
     :breaking => "breaking news"
@@ -65,7 +70,14 @@ fn arrival(story: Str, came: Came, scores: Map<Text, Score>) -> Text {
     :outscored(rival) => "outscores {rival}, {score(story, scores)} to {score(rival, scores)}"
     :sorted => "re-sorted, with a score of {score(story, scores)}"
     :sorted_as_breaking => "re-sorted while it's breaking, with a score of {score(story, scores)}"
-    :stayed => panic("a story that stayed hasn't moved")
+    :stayed => none
+  }
+}
+
+fn overtaking(story: Str, swap: Swap, scores: Map<Text, Score>) -> Text {
+  match swap {
+    :overtook(rival) => "overtakes {rival}, {score(story, scores)} to {score(rival, scores)}"
+    :overtaken_by(rival) => "overtaken by {rival}, {score(rival, scores)} to {score(story, scores)}"
   }
 }
 
