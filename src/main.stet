@@ -24,6 +24,8 @@ data Options {
   stay: Stay = placer.default_stay,  // the minimum stay in a slot
   // how far a story has to outscore another to take its slot
   margin: Margin = placer.default_margin,
+  // let a story swap with one above it that it outscores by more than this
+  overtake: Margin?,
 }
   where story is none or (edition is none and not summary),
     "--story can't go with --edition or --summary"
@@ -33,7 +35,8 @@ Options is cli.Cli {
   edition as "--edition",
   story as "--story NAME",
   stay as "--stay MINUTES",
-  margin as "--margin PERCENT"
+  margin as "--margin PERCENT",
+  overtake as "--overtake PERCENT"
 }
 
 data Failure { exit_code: u8, message: Text }
@@ -53,7 +56,7 @@ fn read_day(file: cli.File?) -> Day {
 }
 
 fn compare(news_day: Day, options: Options) -> Text {
-  policy = Policy { stay: options.stay, margin: options.margin }
+  policy = Policy { stay: options.stay, margin: options.margin, overtake: options.overtake }
   editions = Edition.all.filter(edition => options.edition is none or options.edition == edition)
   var comparison = Report.new(policy, editions), both_sides = Replay.new(policy)
   both_sides.run(news_day, frame => comparison.add(frame))

@@ -7,6 +7,7 @@ import ./totals
 const short_day: [u8] = embed "../test/short-day.txt"
 const short_report: [u8] = embed "../test/short-day.out"
 const breaking_days: [(Str, [u8])] = embed "../test/breaking/"
+const overtaking_days: [(Str, [u8])] = embed "../test/overtaking/"
 
 fn days() -> FakeDisk {
   var disk = FakeDisk.new()
@@ -174,6 +175,30 @@ test "the whole report of a day on which newer breaking news replaces older" {
   expect shadow("day {options}") == 0 and Stdout.out == try files.get("{name}.out")
 }
 
+test "the whole report of a day on which a strong story is below a weak one" {
+  (name, arguments) = each(
+    ("newcomer", "day --edition wales --overtake 15"),
+    ("without", "day --summary"),
+    ("waits-for-stay", "day --story rescue --overtake 15"),
+    ("exactly-percent", "day --story senedd --overtake 25"),
+    ("past-a-pin", "day --edition england --overtake 15"),
+    ("displaced", "day --edition scotland --overtake 25"),
+    ("invented", "--summary --overtake 15"),
+  )
+  files = Map.of_pairs(overtaking_days)
+  if files.get("{name}.txt") is some(text) { Fs.files["day"] = copy text }
+  expect shadow(arguments) == 0 and Stdout.out == try files.get("{name}.out")
+}
+
+test "--overtake takes any percentage from 0 to 65535" {
+  (percent, moves) = each((0, "3 3"), (65535, "3 2"))
+  expect shadow("welsh --stay 5 --overtake {percent}") == 0
+  expect has_printed([
+    "The day, with a minimum stay of 5 min, a margin of 15% and overtaking at {percent}%",
+    "Moves {moves}",
+  ])
+}
+
 test "the time out of order is counted for each side, in the editions that are shown" {
   (options, minutes) = each(("", 15), ("--edition wales", 15), ("--edition scotland", 0))
   expect shadow("welsh {options}") == 0 and has_printed(["Time out of order 0 min {minutes} min"])
@@ -221,6 +246,9 @@ test "a bad day or option exits with 2, and prints no report" {
     ("latin-1", "UTF-8"),
     ("short --stay 0", "--stay"),
     ("short --margin -1", "--margin"),
+    ("short --overtake -1", "--overtake"),
+    ("short --overtake 2.5", "--overtake"),
+    ("--overtake 65536", "65535"),
     ("short --edition france", "--edition"),
     ("short --story nope", "no story named nope"),
     ("short --story cup --summary", "--story can't go with"),

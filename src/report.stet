@@ -159,8 +159,14 @@ pub fn Report.summary(self) -> Text {
 
   tables =
     [sides, editions].map(rows => indented(unicode.format_table(rows, [:left, :right, :right])))
-  stay = wording.minutes(@policy.stay)
-  "The day, with a minimum stay of {stay} and a margin of {@policy.margin}%\n\n" + tables.join("\n")
+  "The day, with {settings(@policy)}\n\n" + tables.join("\n")
+}
+
+fn settings(policy: Policy) -> Text {
+  stay = "a minimum stay of {wording.minutes(policy.stay)}"
+  margin = "a margin of {policy.margin}%"
+  overtake = policy.overtake else return "{stay} and {margin}"
+  "{stay}, {margin} and overtaking at {overtake}%"
 }
 
 // A line for each slot that a story has had, on each side.
