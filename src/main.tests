@@ -61,7 +61,9 @@ test "--summary shows only the totals" {
 fn check_totals(text: Str, policy: Policy, edition: Edition?) {
   Fs.files["day"] = copy text.bytes
   only = if edition is some(chosen) { "--edition {chosen.name}" } else { "" }
-  expect shadow("day --summary --stay {policy.stay} --margin {policy.margin} {only}") == 0
+  overtake = if policy.overtake is some(percent) { "--overtake {percent}" } else { "" }
+  expect shadow("day --summary --stay {policy.stay} --margin {policy.margin} {overtake} {only}")
+    == 0
   expect printed() == totals.summary(text, policy, edition)
 }
 
@@ -73,6 +75,20 @@ test "a random day's totals agree with a count of its pages" (
 ) {
   set_time_limit(240s)
   check_totals(random_day(seed), Policy { stay: 1 + Int(stay) % 45, margin: margin % 40 }, edition)
+}
+
+test "a random day's totals with overtaking agree with a count of its pages" (
+  seed: u64,
+  stay: u8,
+  percent: u8,
+  edition: Edition?,
+) {
+  set_time_limit(240s)
+  check_totals(
+    random_day(seed),
+    Policy { stay: 1 + Int(stay) % 45, overtake: u16(percent % 60) },
+    edition,
+  )
 }
 
 test "the totals of a night of breaking news agree with a count of its pages" (seed: u64) {

@@ -4,14 +4,16 @@ import random
 import ./breaking
 import ./day { Day }
 import ./layout { slot_name }
-import ./placer { Policy }
+import ./overtaking
+import ./page { Page }
+import ./placer { Margin, Policy }
 import ./python { Spell }
 import ./reasons
 import ./record {
   Change, Record, Showing, others_on_topic, section_name, shown_after, slot_of, slots_in, story_in,
   topic_limit,
 }
-import ./replay { Replay }
+import ./replay { Frame, Outcome, Replay }
 import ./events
 
 // A busy evening, with few topics and nations so that stories compete. It has bursts, in which
@@ -178,8 +180,40 @@ fn check_freshness(change: Change) {
   }
 }
 
+// The new side's rules for a refresh that has no overtaking, or hasn't come to it yet.
+fn check_placing(change: Change) {
+  check_page(change.record, change.shown)
+  check_stays(change)
+  breaking.check_slots(change)
+  check_topics_and_sections(change)
+  check_freshness(change)
+  reasons.check_new(change)
+}
+
+// The same refresh without overtaking keeps those rules, and the finished page follows from it.
+fn check_overtaking(finished: Change, before: Page, frame: Frame, percent: Margin) {
+  scores = frame.new_side.scores
+  policy = Policy { ..finished.policy, overtake: none }
+  placement = placer.place(before, frame.desk, scores, frame.at, policy)
+  outcome = Outcome {
+    page: before.after(placement, frame.at),
+    moves: before.moves_to(placement),
+    scores,
+  }
+
+  shown = shown_after(finished.before, outcome, frame.at)
+  placed = Change { ..finished, shown, outcome }
+  check_placing(placed)
+
+  overtaking.check(placed, finished, percent)
+  check_page(finished.record, finished.shown)
+  check_stays(finished)
+  reasons.check_both(finished)
+}
+
 fn check_day(text: Str, policy: Policy) {
   var record = Record {}, old_page = Showing(), new_page = Showing(), replay = Replay.new(policy)
+  var live_page = Page.empty()
   news_day = Day.parse(text)
   replay.run(news_day, frame => {
     record.catch_up(news_day, frame.at)
@@ -199,14 +233,14 @@ fn check_day(text: Str, policy: Policy) {
     old_page = old_next
 
     new_next = shown_after(new_page, frame.new_side, frame.at)
-    check_page(record, new_next)
     change = Change { record, before: new_page, shown: new_next, outcome: frame.new_side, policy }
-    check_stays(change)
-    breaking.check_slots(change)
-    check_topics_and_sections(change)
-    check_freshness(change)
-    reasons.check_new(change)
+    match policy.overtake {
+      some(percent) => check_overtaking(change, live_page, frame, percent)
+      none => check_placing(change)
+    }
+
     new_page = new_next
+    live_page = frame.new_side.page
   })
 
   // The Python module's memory agrees about the stays that were running at midnight.
@@ -226,8 +260,22 @@ test "every page of a night of breaking news keeps the rules" (seed: u64, stay: 
   check_day(breaking_night(seed), Policy { stay: 1 + Int(stay) % 45, margin: margin % 40 })
 }
 
+test "every page keeps the rules with overtaking" (seed: u64, stay: u8, margin: u8, percent: u8) {
+  set_time_limit(120s)
+  text = if seed % 4 == 3 { breaking_night(seed) } else { random_day(seed) }
+  check_day(text, Policy {
+    stay: 1 + Int(stay) % 45,
+    margin: margin % 40,
+    overtake: u16(percent % 60),
+  })
+}
+
 const invented_day: Str = embed "../days/storm-day.txt"
 
 test "every page of the invented day keeps the rules" {
   check_day(invented_day, each(Policy {}, Policy { stay: 1, margin: 0 }, Policy { stay: 1440 }))
+}
+
+test "every page of the invented day keeps the rules with overtaking" {
+  check_day(invented_day, Policy { stay: each(1, 30), overtake: each(0, 25) })
 }

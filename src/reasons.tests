@@ -22,7 +22,7 @@ fn check_idle_desk(change: Change) {
 }
 
 // What has to hold on either side.
-fn check_both(change: Change) {
+pub fn check_both(change: Change) {
   check_idle_desk(change)
   Change { record, before, shown, outcome, .. } = change
   for story, _ in record.stories {

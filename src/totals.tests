@@ -156,10 +156,12 @@ pub fn summary(text: Str, policy: Policy, edition: Edition?) -> List<Text> {
     "Average age on show",
     "Time out of order",
   ]
-  var lines: List<Text> = [
-    "The day, with a minimum stay of {policy.stay} min and a margin of {policy.margin}%",
-    "old new",
-  ]
+  rest = match policy.overtake {
+    some(percent) => ", a margin of {policy.margin}% and overtaking at {percent}%"
+    none => " and a margin of {policy.margin}%"
+  }
+
+  var lines: List<Text> = ["The day, with a minimum stay of {policy.stay} min{rest}", "old new"]
   for row, label in labels { lines.push("{label} {old_figures[row]} {new_figures[row]}") }
   lines.push("differing pages time apart")
   for each_edition in Edition.all {

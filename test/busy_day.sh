@@ -18,6 +18,12 @@ awk -v per_minute="${STORIES_PER_MINUTE:-1}" 'BEGIN {
   }
 }' > day
 
+# Each run takes some 20 seconds, so they go side by side.
+"$PROGRAM" day --overtake 0 > overtaking &
 "$PROGRAM" day > out
+wait $!
+
 test "$(grep -c '^[0-9][0-9]:[0-9][0-9]  ' out)" = 1440
 grep -Eq '^ +stays cut short +[1-9][0-9]* +0$' out
+grep -q 'overtaken by' overtaking
+grep -Eq '^ +stays cut short +[1-9][0-9]* +0$' overtaking
