@@ -424,18 +424,52 @@ pub fn Draft.promote(edit self, from: Slot) {
 // Whether a slot has a story that may overtake or be overtaken. Readers haven't yet seen one that
 // has only just come to its slot, so it has no stay there to finish.
 pub fn Draft.is_movable(self, slot: Slot) -> Bool {
+  claim result
+    == (@placement.story_in(slot) is some(story) and rules.is_movable(@refresh, slot, story))
+
   story = @placement.story_in(slot) else return false
   slot != lead
     and not @refresh.is_reserved(@placement, slot)
     and (@refresh.before.story_in(slot) != story or @is_open(slot))
 }
 
+// Whether a slot is empty, or has a story of its own section.
+pub spec fn Draft.is_at_home(self, slot: Slot) -> Bool {
+  match @placement.story_in(slot) {
+    some(story) => @refresh.desk.stories.get(story)?.section == section_of(slot)
+    none => true
+  }
+}
+
 // Lets the story in `lower` overtake the one in `upper` for its score.
 pub fn Draft.swap(edit self, upper: Slot, lower: Slot) {
-  proved require upper < lower and section_of(upper) == section_of(lower)
+  proved require @refresh.has_overtaking
+    and upper < lower
+    and section_of(upper) == section_of(lower)
   proved require @is_movable(upper) and @is_movable(lower)
+  proved require @is_at_home(upper) and @is_at_home(lower)
+  claim identical(@refresh, old @refresh)
+  claim every other: Slot {
+    @placement.story_in(other) == (old @placement).story_in(page.swapped_with(other, upper, lower))
+  }
 
+  claim every other: Slot { @is_movable(other) == (old self).is_movable(other) }
+  claim every story: Text {
+    rules.section_with(@placement, story) == rules.section_with(old @placement, story)
+  }
+
+  claim if rules.fills_gaps(@refresh, old @placement) { rules.fills_gaps(@refresh, @placement) }
+
+  spec earlier = @placement
   @placement.swap(upper, lower)
+  proof rules.swap_adds_no_topic(@refresh, earlier, @placement, upper, lower)
+  proof rules.swap_keeps_limits(@refresh, earlier, @placement, upper, lower)
+  prove rules.keeps_stays(@refresh, earlier)
+  prove every slot, occupant in @refresh.before.occupants {
+    if (slot == upper or slot == lower) and @placement.story_in(slot) == occupant.story {
+      @refresh.now >= occupant.since + @refresh.stay
+    }
+  }
 }
 
 fn win(edit next: Placement, slot: Slot, story: Str) {

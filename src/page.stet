@@ -64,7 +64,7 @@ pub fn Placement.empty() -> Placement { Placement {} }
 // The placement that would leave a page as it is.
 pub fn Placement.keeping(page: Page) -> Placement {
   claim every slot: Slot { result.story_in(slot) == page.story_in(slot) }
-  claim result.departures.is_empty()
+  claim result.departures.is_empty() and every _, seat in result.seats { seat.arrival is :stayed }
 
   var seats = Map<Slot, Seat>()
   for slot, occupant in page.occupants {
@@ -72,6 +72,8 @@ pub fn Placement.keeping(page: Page) -> Placement {
       seats.get(other)?.story
         == if _rest.has(other) { none } else { page.occupants.get(other)?.story }
     }
+
+    invariant every _, seat in seats { seat.arrival is :stayed }
 
     seats[slot] = Seat { story: occupant.story, arrival: :stayed }
   }
@@ -125,6 +127,15 @@ pub fn Placement.vacate(edit self, slot: Slot, reason: Departure) {
 // The story in `lower` overtakes the one in `upper`. If a slot's story from the page before has
 // left it already, that keeps its reason.
 pub fn Placement.swap(edit self, upper: Slot, lower: Slot) {
+  proved require upper != lower
+  claim every other: Slot {
+    @story_in(other) == (old self).story_in(swapped_with(other, upper, lower))
+  }
+
+  claim every other: Slot {
+    @seats.get(other)?.arrival == (old @seats).get(swapped_with(other, upper, lower))?.arrival
+  }
+
   var rising = @seats.get(lower) else panic("the slot has a story")
   var falling = @seats.get(upper) else panic("the slot has a story")
   rising.swaps.push(:overtook(falling.story))
@@ -133,6 +144,11 @@ pub fn Placement.swap(edit self, upper: Slot, lower: Slot) {
   @seats[lower] = falling
   _ = @departures.get_or_insert(upper, :swapped)
   _ = @departures.get_or_insert(lower, :swapped)
+}
+
+// The slot that a story comes to `slot` from, when those in `a` and `b` swap.
+pub spec fn swapped_with(slot: Slot, a: Slot, b: Slot) -> Slot {
+  if slot == a { b } else if slot == b { a } else { slot }
 }
 
 // The page that a placement makes. A story's stay goes on for as long as it keeps its slot.

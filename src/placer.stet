@@ -20,6 +20,10 @@ pub data Policy {
   overtake: Margin? = none,
 }
 
+pub fn Policy.refresh(self, before: Page, desk: Desk, now: Minute) -> Refresh {
+  Refresh { before, desk, now, stay: @stay, has_overtaking: @overtake is not none }
+}
+
 // `scores` needs an entry for every live story.
 pub fn place(
   before: Page,
@@ -29,7 +33,7 @@ pub fn place(
   policy: Policy,
 ) -> Placement {
   proved require rules.keeps_nations_apart(before, desk)
-  spec refresh = Refresh { before, desk, now, stay: policy.stay }
+  spec refresh = policy.refresh(before, desk, now)
   claim rules.keeps_all(refresh, result)
 
   // The rest are about the page that goes live, and don't use the Draft's rules.
@@ -69,7 +73,12 @@ pub fn place(
     rules.scores_keep_a_page_varied(refresh, result, before.after(result, now))
   }
 
-  var next = Draft.start(Refresh { before, desk, now, stay: policy.stay })
+  // With overtaking, no strong story is left below a weak one if both were free to move.
+  claim if policy.overtake is some(percent) {
+    rules.is_in_order(refresh, before.after(result, now), scores, percent)
+  }
+
+  var next = Draft.start(policy.refresh(before, desk, now))
   compete(edit next, Contest { scores, margin: policy.margin })
   if policy.overtake is some(margin) { put_in_order(edit next, Contest { scores, margin }) }
   next.placement
@@ -79,6 +88,7 @@ pub fn place(
 fn compete(edit next: Draft, contest: Contest) {
   claim identical(next.refresh, old next.refresh)
   claim rules.fills_gaps(next.refresh, next.placement)
+  claim every slot: Slot { is_at_home_if_open(next, slot) }
 
   ranked = contest.ranked(next.refresh.desk)
   for index, slot in layout.slots {
@@ -106,10 +116,7 @@ fn compete(edit next: Draft, contest: Contest) {
 
 // A story that scores could displace is in its own section, so that's where it would wait.
 spec fn is_at_home_if_open(next: Draft, slot: Slot) -> Bool {
-  not next.is_open(slot) or match next.placement.story_in(slot) {
-    some(story) => next.refresh.desk.stories.get(story)?.section == section_of(slot)
-    none => true
-  }
+  not next.is_open(slot) or next.is_at_home(slot)
 }
 
 type Contest { scores: read Map<Text, Score>, margin: Margin }
@@ -228,17 +235,66 @@ fn offer_a_slot(edit next: Draft, contest: Contest, story: Str) {
 
 // Goes once down each section, and lets strong stories overtake weak ones.
 fn put_in_order(edit next: Draft, contest: Contest) {
-  for slot in layout.slots {
+  proved require next.refresh.has_overtaking and rules.fills_gaps(next.refresh, next.placement)
+  proved require every slot: Slot { is_at_home_if_open(next, slot) }
+  claim identical(next.refresh, old next.refresh)
+  claim rules.fills_gaps(next.refresh, next.placement)
+  claim rules.only_reorders(next.refresh, old next.placement, next.placement)
+  claim every slot: Slot { is_settled(next, contest, slot) }
+
+  for index, slot in layout.slots {
+    invariant identical(next.refresh, old next.refresh)
+    invariant rules.fills_gaps(next.refresh, next.placement)
+    invariant rules.only_reorders(next.refresh, old next.placement, next.placement)
+    invariant every other: Slot { is_at_home_if_open(next, other) }
+    invariant every done: Slot { done >= index or is_settled(next, contest, done) }
+
     if overtaker(next, contest, slot) is some(lower) { next.swap(slot, lower) }
   }
+}
+
+// No story further down may overtake the one in `upper`.
+spec fn is_settled(next: Draft, contest: Contest, upper: Slot) -> Bool {
+  every lower: Slot {
+    if can_swap(next, upper, lower) { is_within(next, contest, upper, lower, contest.margin) }
+  }
+}
+
+spec fn can_swap(next: Draft, upper: Slot, lower: Slot) -> Bool {
+  upper < lower
+    and section_of(upper) == section_of(lower)
+    and next.is_movable(upper)
+    and next.is_movable(lower)
+}
+
+// The story in `other` doesn't outscore the one in `slot` by more than the percentage.
+spec fn is_within(next: Draft, contest: Contest, slot: Slot, other: Slot, percent: Int) -> Bool {
+  next.placement.story_in(slot) is some(story)
+    and next.placement.story_in(other) is some(rival)
+    and contest.scores.get(story) is some(a)
+    and contest.scores.get(rival) is some(b)
+    and Int(b) * 100 <= Int(a) * (100 + percent)
 }
 
 // The slot of the best movable story further down the section, if it may overtake the one in
 // `upper`. Of two with the same score, the one higher on the page is better.
 fn overtaker(next: Draft, contest: Contest, upper: Slot) -> Slot? {
+  claim if result is some(best) {
+    can_swap(next, upper, best)
+      and not is_within(next, contest, upper, best, contest.margin)
+      and is_within(next, contest, best, upper, 0)
+      and every lower: Slot {
+        if can_swap(next, upper, lower) { is_within(next, contest, best, lower, 0) }
+      }
+  } else {
+    is_settled(next, contest, upper)
+  }
+
   if not next.is_movable(upper) { return none }
   below = section_of(upper).slots().filter(slot => slot > upper and next.is_movable(slot))
+  prove every lower: Slot { can_swap(next, upper, lower) == below.has(lower) }
   best = try below.min_by(slot => (-contest.score_in(next.placement, slot), slot))
+  prove every lower in below { is_within(next, contest, best, lower, 0) }
   story = next.placement.story_in(best) else panic("the slot has a story")
   if contest.beats(story, next.placement.story_in(upper)) { best } else { none }
 }

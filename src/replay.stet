@@ -7,7 +7,7 @@ import ./legacy { Legacy }
 import ./page { Move, Page, Placement }
 import ./placer { Policy }
 import ./python { Score, Spell }
-import ./rules { Refresh }
+import ./rules
 
 // The page is refreshed this often, and in each minute that has an event.
 const refresh_minutes = 10
@@ -151,8 +151,23 @@ spec fn has_heard_all_by(frame: Frame, news_day: Day) -> Bool {
 }
 
 spec fn follows(before: Page, frame: Frame, policy: Policy) -> Bool {
-  refresh = Refresh { before, desk: frame.desk, now: frame.at, stay: policy.stay }
-  rules.may_go_live(refresh, frame.new_side.page)
+  may_follow(before, frame.new_side, frame.desk, frame.at, policy)
+}
+
+spec fn may_follow(
+  before: Page,
+  next: Outcome,
+  newsdesk: Desk,
+  now: Minute,
+  policy: Policy,
+) -> Bool {
+  refresh = policy.refresh(before, newsdesk, now)
+  rules.may_go_live(refresh, next.page)
+    and if policy.overtake is some(percent) {
+      rules.is_in_order(refresh, next.page, next.scores, percent)
+    } else {
+      true
+    }
 }
 
 spec fn is_off(shown: Page, story: Str) -> Bool {
@@ -172,10 +187,7 @@ fn Replay.refresh(edit self, now: Minute, news: [TimedEvent]) -> List<Heard> {
   claim @policy == old @policy
   claim if succeeds { @desk.heard == old @desk.heard + news }
   claim if succeeds {
-    rules.may_go_live(
-      Refresh { before: old @new_side.latest.page, desk: @desk, now, stay: @policy.stay },
-      @new_side.latest.page,
-    )
+    may_follow(old @new_side.latest.page, @new_side.latest, @desk, now, @policy)
   }
 
   claim if succeeds {

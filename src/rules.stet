@@ -2,14 +2,21 @@
 // that it's placer.stet that fills the gaps.
 import ./desk { Desk }
 import ./events { Minute, day_minutes }
-import ./layout { Slot, lead, section_of }
-import ./page { Departure, Occupant, Page, Placement }
+import ./layout { Section, Slot, lead, section_of }
+import ./page { Departure, Occupant, Page, Placement, swapped_with }
+import ./python { Score }
 
 // A minimum stay, in minutes.
 pub type Stay = Int where 1 <= it <= day_minutes
 
 // The facts that a refresh starts from.
-pub data Refresh { before: read Page, desk: read Desk, now: Minute, stay: Stay }
+pub data Refresh {
+  before: read Page,
+  desk: read Desk,
+  now: Minute,
+  stay: Stay,
+  has_overtaking: Bool,
+}
 
 // Whether `shown` may be the page that goes live at this refresh.
 pub spec fn may_go_live(refresh: Refresh, shown: Page) -> Bool {
@@ -72,21 +79,24 @@ pub spec fn keeps_nations_apart(shown: Page, newsdesk: Desk) -> Bool {
 }
 
 // A story that comes to a slot without a pin or breaking news leaves its topic within the limit.
-// The exception is one that rises to the lead from a slot that it could have kept, since that adds
-// nothing to its topic.
+// The exception is one that could have kept a slot in that section, and has risen to the lead or
+// been moved by overtaking, since that adds nothing to its topic.
 pub spec fn keeps_topic_limits(refresh: Refresh, next: Placement) -> Bool {
   every slot: Slot {
     if next.story_in(slot) is some(story) and refresh.before.story_in(slot) != story {
       has_pin_or_breaking_news(refresh, next, slot)
         or has_room(refresh.desk, next, story, slot)
-        or (slot == lead and could_have_stayed(refresh, next, story))
+        or ((slot == lead or refresh.has_overtaking)
+          and could_have_stayed(refresh, next, story, slot))
     }
   }
 }
 
-spec fn could_have_stayed(refresh: Refresh, next: Placement, story: Str) -> Bool {
+spec fn could_have_stayed(refresh: Refresh, next: Placement, story: Str, to: Slot) -> Bool {
   any from: Slot {
-    refresh.before.story_in(from) == story and not has_pin_or_breaking_news(refresh, next, from)
+    refresh.before.story_in(from) == story
+      and section_of(from) == section_of(to)
+      and not has_pin_or_breaking_news(refresh, next, from)
   }
 }
 
@@ -173,6 +183,90 @@ pub proof fn newcomer_opens_no_gap(
           shares_topic(newsdesk, next, other, gap, first)
         }
       }
+    }
+  }
+}
+
+// After a swap within a section, each story is in the same section, and has the same room there.
+pub proof fn swap_adds_no_topic(
+  refresh: Refresh,
+  earlier: Placement,
+  next: Placement,
+  a: Slot,
+  b: Slot,
+) {
+  require section_of(a) == section_of(b)
+  require earlier.story_in(a) is not none, earlier.story_in(b) is not none
+  require every slot: Slot {
+    next.story_in(slot) == earlier.story_in(swapped_with(slot, a, b))
+  }
+
+  claim every story: Text { section_with(next, story) == section_with(earlier, story) }
+  claim every story: Text {
+    every slot: Slot {
+      has_room(refresh.desk, next, story, slot)
+        == has_room(refresh.desk, earlier, story, swapped_with(slot, a, b))
+    }
+  }
+
+  claim if fills_gaps(refresh, earlier) { fills_gaps(refresh, next) }
+
+  prove every slot: Slot {
+    earlier.story_in(slot) == next.story_in(swapped_with(slot, a, b))
+  }
+
+  prove every story: Text {
+    every slot: Slot {
+      every other: Slot {
+        shares_topic(refresh.desk, next, story, slot, other) == shares_topic(
+          refresh.desk,
+          earlier,
+          story,
+          swapped_with(slot, a, b),
+          swapped_with(other, a, b),
+        )
+      }
+    }
+  }
+}
+
+pub proof fn swap_keeps_limits(
+  refresh: Refresh,
+  earlier: Placement,
+  next: Placement,
+  a: Slot,
+  b: Slot,
+) {
+  require refresh.has_overtaking,
+    keeps_topic_limits(refresh, earlier),
+    section_of(a) == section_of(b)
+  require earlier.story_in(a) is not none, earlier.story_in(b) is not none
+  require not refresh.is_reserved(earlier, a), not refresh.is_reserved(earlier, b)
+  require every slot: Slot {
+    next.story_in(slot) == earlier.story_in(swapped_with(slot, a, b))
+  }
+
+  claim keeps_topic_limits(refresh, next)
+
+  swap_adds_no_topic(refresh, earlier, next, a, b)
+  prove every slot: Slot {
+    has_pin_or_breaking_news(refresh, next, slot)
+      == has_pin_or_breaking_news(refresh, earlier, slot)
+  }
+
+  prove every slot: Slot {
+    from = swapped_with(slot, a, b)
+    if next.story_in(slot) is some(story)
+        and not has_pin_or_breaking_news(refresh, earlier, from)
+        and refresh.before.story_in(from) == story {
+      could_have_stayed(refresh, next, story, slot)
+    }
+  }
+
+  prove every slot: Slot {
+    if next.story_in(slot) is some(story)
+        and could_have_stayed(refresh, earlier, story, swapped_with(slot, a, b)) {
+      could_have_stayed(refresh, next, story, slot)
     }
   }
 }
@@ -365,9 +459,10 @@ pub spec fn drops_no_news_needlessly(refresh: Refresh, shown: Page) -> Bool {
 // Any other is given only once the stay is over.
 pub spec fn explains_departures(refresh: Refresh, next: Placement) -> Bool {
   every slot, occupant in refresh.before.occupants {
-    next.story_in(slot) == occupant.story
-      or (next.departures.get(slot) is some(reason)
-        and fits_the_facts(refresh, next, slot, occupant, reason))
+    match next.departures.get(slot) {
+      some(reason) => fits_the_facts(refresh, next, slot, occupant, reason)
+      none => next.story_in(slot) == occupant.story
+    }
   }
 }
 
@@ -388,8 +483,9 @@ spec fn fits_the_facts(
     :rose_as_breaking => any to: Slot {
       next.story_in(to) == story and may_rise(refresh, story, slot, to)
     }
-    :rose_to_lead | :outscored_by(_) | :over_topic_limit | :pin_ended | :swapped =>
+    :rose_to_lead | :outscored_by(_) | :over_topic_limit | :pin_ended =>
       refresh.now >= occupant.since + refresh.stay
+    :swapped => refresh.has_overtaking and refresh.now >= occupant.since + refresh.stay
     :sorted => false
   }
 }
@@ -397,14 +493,66 @@ spec fn fits_the_facts(
 // A story's coming to a slot is put down to a pin or to breaking news just when that's true.
 pub spec fn explains_arrivals(refresh: Refresh, next: Placement) -> Bool {
   every slot, seat in next.seats {
-    refresh.before.story_in(slot) == seat.story or match seat.arrival {
+    match seat.arrival {
       :pinned => refresh.desk.pins.get(slot) == seat.story
       :breaking =>
         not refresh.desk.pins.has(slot) and refresh.desk.is_breaking(seat.story, refresh.now)
       :filled_gap | :outscored(_) => not has_pin_or_breaking_news(refresh, next, slot)
-      :stayed | :sorted | :sorted_as_breaking => false
+      :stayed => refresh.before.story_in(slot) == seat.story
+        or (refresh.has_overtaking
+          and not seat.swaps.is_empty()
+          and not has_pin_or_breaking_news(refresh, next, slot))
+      :sorted | :sorted_as_breaking => false
     }
   }
+}
+
+// The story in a slot isn't the lead, pinned or breaking, and has finished its stay or has only
+// come to that slot in this refresh.
+pub spec fn is_movable(refresh: Refresh, slot: Slot, story: Str) -> Bool {
+  slot != lead
+    and not refresh.desk.is_pinned(story)
+    and not refresh.desk.is_breaking(story, refresh.now)
+    and match refresh.before.occupants.get(slot) {
+      some(was) => was.story != story or refresh.now - was.since >= refresh.stay
+      none => true
+    }
+}
+
+// No movable story is below one of its section that it outscores by more than the percentage.
+pub spec fn is_in_order(
+  refresh: Refresh,
+  shown: Page,
+  scores: Map<Text, Score>,
+  percent: Int,
+) -> Bool {
+  every upper, above in shown.occupants {
+    every lower, below in shown.occupants {
+      if upper < lower
+          and section_of(upper) == section_of(lower)
+          and is_movable(refresh, upper, above.story)
+          and is_movable(refresh, lower, below.story) {
+        scores.get(above.story) is some(a)
+          and scores.get(below.story) is some(b)
+          and Int(b) * 100 <= Int(a) * (100 + percent)
+      }
+    }
+  }
+}
+
+// Each edition has the same stories in both, and only movable stories have changed slots.
+pub spec fn only_reorders(refresh: Refresh, earlier: Placement, next: Placement) -> Bool {
+  (every slot: Slot {
+    if earlier.story_in(slot) is some(story) and is_movable(refresh, slot, story) {
+      next.story_in(slot) is some(other) and is_movable(refresh, slot, other)
+    } else {
+      next.story_in(slot) == earlier.story_in(slot)
+    }
+  }) and every story: Text { section_with(next, story) == section_with(earlier, story) }
+}
+
+pub spec fn section_with(next: Placement, story: Str) -> Section? {
+  section_of(try next.slot_of(story))
 }
 
 // Nothing is pinned, and any story that's breaking broke earlier and is on the page already.
@@ -460,6 +608,30 @@ pub proof fn scores_keep_a_page_varied(refresh: Refresh, next: Placement, after:
   require has_no_new_demands(refresh), is_varied(refresh.before, refresh.desk)
   require every slot: Slot { after.story_in(slot) == next.story_in(slot) }
   claim is_varied(after, refresh.desk)
+
+  // A story that has no room for its topic was in that section already.
+  prove every slot, occupant in after.occupants {
+    has_room(refresh.desk, next, occupant.story, slot)
+      or was_in(refresh.before, occupant.story, section_of(slot))
+  }
+
+  prove every a: Slot {
+    every b: Slot {
+      if after.story_in(a) is some(first)
+          and after.story_in(b) is some(second)
+          and a != b
+          and section_of(a) == section_of(b)
+          and have_one_topic(refresh.desk, first, second) {
+        shares_topic(refresh.desk, next, first, a, b)
+      }
+    }
+  }
+}
+
+spec fn was_in(shown: Page, story: Str, section: Section) -> Bool {
+  any slot: Slot {
+    shown.story_in(slot) == story and section_of(slot) == section
+  }
 }
 
 // The rules say this apart from `is_reserved`, so that one slip can't change both.
