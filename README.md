@@ -2,7 +2,7 @@
 
 `shadow` tries out a new way to fill a broadcaster's homepage, beside the old Python module that does it now. It keeps that module's scores and replaces its placement. It replays a news day through both, and shows each page that differs, with the reason for every move.
 
-On the invented day that's built in, the old placement makes 470 moves, of which 329 are needless. The new one makes 167, of which 7 are needless, and the average age of its stories is the same.
+On the invented day that's built in, the old placement makes 470 moves, of which 329 are needless. The new one makes 167, of which 7 are needless, and the average age of its stories is the same. The price is order: the new page is out of order for 976 minutes, and the old one never is. With `--overtake 15`, that falls to 163 minutes, for 229 moves, of which 66 are needless.
 
 ## Running it
 Building needs Python 3.11 and a C compiler. Keep the whole of out/ together, since it holds the Python module too.
@@ -14,6 +14,7 @@ Building needs Python 3.11 and a C compiler. Keep the whole of out/ together, si
     out/shadow --edition wales         # only what readers in Wales see
     out/shadow --story resignation     # where one story has been, and for how long
     out/shadow --stay 60 --margin 25   # try a steadier page
+    out/shadow --overtake 25           # let strong stories overtake weak ones
     out/shadow test/short-day.txt      # a day of your own
 
 Here's part of the Welsh edition's day. A `*` marks a slot that differs.
@@ -48,10 +49,13 @@ The old module, legacy/homepage.py, scores a story by its priority, its age, its
 1. Withdrawn stories leave, and pinned ones take their slots.
 2. Breaking news takes the highest slot of its section that has no pin or other breaking news. If there's none, a story that has no slot replaces the oldest unpinned breaking story there, so long as that broke in an earlier minute. It's breaking for an hour, and scores can't move it meanwhile.
 3. Every other story keeps its slot for a minimum stay of 30 minutes (`--stay`).
-4. After its stay, a story can be replaced by one that outscores it by more than 15% (`--margin`). The best story that's free to move may take the lead. Any other newcomer takes a gap or the weakest story's slot, and nothing is reordered.
+4. After its stay, a story can be replaced by one that outscores it by more than 15% (`--margin`). The best story that's free to move may take the lead. Any other newcomer takes a gap or the weakest story's slot, and nothing is reordered unless you ask for step 6.
 5. A topic may have two UK slots, and one of each nation's. Pins and breaking news can go over that, and then the topic's weakest story goes when its stay ends.
+6. With `--overtake PERCENT`, from 0 to 65535, each section is then put in order. Going down it once, each *movable* story swaps with the best movable one below it, if that outscores it by more than PERCENT. A story is movable if it isn't the lead, pinned or breaking, and has finished its stay or has only come to its slot in this refresh. However often it swaps, it makes one move.
 
-A move that no editor or breaking news forced is **needless** if it cuts a stay short, if it's a *bounce* (a return to the page, or to the last slot, within an hour of leaving) or if it's a *shuffle* (a change of slot within a section, other than to or from the lead). Both sides are judged alike, and each move is counted once.
+A move that no editor or breaking news forced is **needless** if it cuts a stay short, if it's a *bounce* (a return to the page, or to the last slot, within an hour of leaving) or if it's a *shuffle* (a change of slot within a section, other than to or from the lead). Both sides are judged alike, and each move is counted once. A swap forces nothing, so it's often a shuffle or a bounce.
+
+A page is **out of order** while a story outscores one above it in the same section by more than 50%, leaving out those that are pinned or breaking. The totals give each side's time out of order, with or without `--overtake`.
 
 ## Writing a day
 A day is a UTF-8 file with an event on each line, in order of time. A line may end with LF, CR LF or CR. One that starts with `#` is a comment.
@@ -66,7 +70,7 @@ A day is a UTF-8 file with an event on each line, in order of time. A line may e
 `publish` takes a name (a to z, digits and hyphens), a section (uk, england, scotland, wales or ni), a topic (politics, business, health, world, weather, crime, science, culture or sport), a priority from 1 to 5 (the highest) and a headline. `readers` says how many are reading the story now.
 
 ## What's proved
-These hold for every page that the new side shows, all through any day, whatever scores Python gives it. src/rules.stet states them.
+These hold for every page that the new side shows, all through any day, whatever scores Python gives it, with or without `--overtake`. src/rules.stet states them.
 - No story is in two slots, so none appears twice on any edition.
 - No story is on it from the minute that the day withdraws it, even one that was pinned.
 - A story keeps its slot until its minimum stay ends, unless it's withdrawn, an editor pins it elsewhere or pins another story there, breaking news takes the slot, or it rises in the minute when it breaks.
@@ -75,10 +79,12 @@ These hold for every page that the new side shows, all through any day, whatever
 - Once it's on the page, a breaking story leaves its slot during its hour only for a pin or a withdrawal, to rise in the minute when it breaks, or because breaking news replaces it.
 - Breaking news replaces a breaking story only if it broke in a later minute, has no slot of its own to keep, and finds all of its section held by pins and breaking news. The story that goes is the oldest there that isn't pinned, or the lower of two that broke in one minute.
 - A nation's slots show only that nation's stories, and a story comes to a slot outside its section only by a pin.
-- A story that comes to a slot without a pin or breaking news leaves its topic within the limit. The exception is a rise to the lead from another UK slot, which adds nothing to the topic.
+- A story that comes to a slot without a pin or breaking news leaves its topic within the limit. The exception is a story that could have kept a slot in the same section, and so adds nothing to the topic. Without `--overtake`, that's only one that rises to the lead.
 - A slot is empty only if its section has no waiting story that would fit the topic limit.
 - Each story that leaves a slot is given a reason. A reason that names a withdrawal, a pin or breaking news is true, and any other is given only after the stay.
 - A story's coming to a slot is put down to a pin just if it's pinned there, and to breaking news just if it's breaking and isn't pinned.
+- With `--overtake`, no refresh leaves a movable story below a movable story of its section that it outscores by more than PERCENT.
+- Overtaking moves only movable stories, so it never cuts a stay short, or moves the lead, a pinned story or breaking news. Each story stays in its section, so each edition has the same stories after it as before.
 
 Those rely on the desk and the replay, of which this is proved:
 - A withdrawal is recorded at once and for good. A pin or breaking news is recorded at once unless the story is withdrawn. Nothing is withdrawn, pinned or breaking without its event.
@@ -92,10 +98,11 @@ The proofs start from a day that has been read, and stop at the pages and reason
 **Only tested:**
 - That better stories do get on the page, in the slots described above, and that a story leaves once it's free to if its topic is over the limit or its pin to a UK slot has ended.
 - The order in which several breaking stories take the slots that are free, and which of two that broke in the same minute gets a slot. Also that a story does rise as it breaks.
-- The new side's other reasons, all of the old side's, and the list of moves that's made from them.
+- Which swaps are made, and that each is won by more than PERCENT.
+- The new side's other reasons, including those for swaps, all of the old side's, and the list of moves that's made from them.
 - Which moves are needless, the totals, and what's printed.
 - Reading a day and the options, the layout, what Python is told, and all of the Python.
 
-For those, the invented day and random ones are run through the real module. Each page and reason is checked against a separate statement of the rules, and each figure of the summary against a separate count of the pages. The slots of the new side's breaking news are compared with a plain model's, and some of the days have more of it than there are slots. A random day's moves and differing pages are also checked as they're printed. The printed figures and pages are tried with and without `--edition`.
+For those, the invented day and random ones are run through the real module. Each page and reason is checked against a separate statement of the rules, and each figure of the summary against a separate count of the pages. The slots of the new side's breaking news are compared with a plain model's, and some of the days have more of it than there are slots. So are the swaps and their reasons, starting from the same refresh without overtaking. A random day's moves and differing pages are also checked as they're printed. The printed figures and pages are tried with and without `--edition`.
 
 The invented day takes a fraction of a second. A day of 20,000 stories with a refresh in every minute takes over three minutes, nearly all of it in Python's scoring.
