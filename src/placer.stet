@@ -20,7 +20,9 @@ pub data Policy {
   overtake: Margin? = none,
 }
 
-pub fn Policy.refresh(self, before: Page, desk: Desk, now: Minute) -> Refresh {
+// The refresh that claims judge a page by. `place` makes its own, so that one slip can't change
+// both.
+pub spec fn Policy.refresh(self, before: Page, desk: Desk, now: Minute) -> Refresh {
   Refresh { before, desk, now, stay: @stay, has_overtaking: @overtake is not none }
 }
 
@@ -78,7 +80,8 @@ pub fn place(
     rules.is_in_order(refresh, before.after(result, now), scores, percent)
   }
 
-  var next = Draft.start(policy.refresh(before, desk, now))
+  has_overtaking = policy.overtake is not none
+  var next = Draft.start(Refresh { before, desk, now, stay: policy.stay, has_overtaking })
   compete(edit next, Contest { scores, margin: policy.margin })
   if policy.overtake is some(margin) { put_in_order(edit next, Contest { scores, margin }) }
   next.placement
