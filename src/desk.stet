@@ -47,6 +47,11 @@ pub fn Desk.story(self, name: Str) -> read Story {
   @stories.get(name) else panic("only published stories are scored or placed")
 }
 
+// The minutes since a story was published.
+pub fn Desk.age(self, name: Str, now: Minute) -> Int {
+  now - (@published_at.get(name) else panic("only published stories are scored or placed"))
+}
+
 pub fn Desk.is_live(self, name: Str) -> Bool { @stories.has(name) and not @withdrawn.has(name) }
 
 // Any published story may be in a UK slot, but a nation's slots are only for that nation's.

@@ -2,7 +2,7 @@
 // so the choice of stories in placer.stet can be changed without putting them at risk.
 import ./desk { Desk }
 import ./layout { Slot, lead, section_of }
-import ./page { Arrival, Departure, Page, Placement }
+import ./page { Arrival, Departure, Occupant, Page, Placement }
 import ./rules { Refresh }
 
 pub type Draft { pub readonly refresh: Refresh, pub readonly placement: Placement }
@@ -18,7 +18,7 @@ pub type Draft { pub readonly refresh: Refresh, pub readonly placement: Placemen
   claim rules.explains_departures(@refresh, @placement)
   claim rules.explains_arrivals(@refresh, @placement)
 
-// Starts from the page before, and makes the moves that editors and breaking news demand.
+// Starts from the page before, and makes the moves that editors, breaking news and age demand.
 pub fn Draft.start(refresh: Refresh) -> Draft {
   proved require rules.keeps_nations_apart(refresh.before, refresh.desk)
   claim identical(result.refresh, refresh)
@@ -39,6 +39,7 @@ pub fn Draft.start(refresh: Refresh) -> Draft {
     break_in(refresh, edit placement, story)
   }
 
+  drop_stale(refresh, edit placement)
   Draft { refresh, placement }
 }
 
@@ -309,6 +310,17 @@ fn break_time_in(desk: Desk, next: Placement, slot: Slot) -> Int {
   break_time(desk, next.story_in(slot) else panic("the slot has breaking news"))
 }
 
+// Only an editor or breaking news can cut a stay short, so a stale story finishes its stay first.
+fn drop_stale(refresh: Refresh, edit next: Placement) {
+  for slot, Occupant { story, since } in refresh.before.occupants {
+    if next.story_in(slot) == story
+        and refresh.now >= since + refresh.stay
+        and refresh.is_stale(story) {
+      next.vacate(slot, :too_old(refresh.desk.age(story, refresh.now)))
+    }
+  }
+}
+
 // Whether scores may decide who has this slot. A story that has only just been given it is at the
 // start of its stay.
 pub fn Draft.is_open(self, slot: Slot) -> Bool {
@@ -319,8 +331,11 @@ pub fn Draft.is_open(self, slot: Slot) -> Bool {
     and not @refresh.is_reserved(@placement, slot)
 }
 
+// Whether a story is off the page, and may come on to it for its score.
 pub fn Draft.is_waiting(self, story: Str) -> Bool {
-  @refresh.desk.is_live(story) and @placement.slot_of(story) is none
+  @refresh.desk.is_live(story)
+    and @placement.slot_of(story) is none
+    and not @refresh.is_stale(story)
 }
 
 // The other slots of this one's section that have the story's topic in them.

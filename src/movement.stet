@@ -19,10 +19,10 @@ pub type Needless =
 
 // Whether an editor or breaking news made a story leave.
 table is_forced(reason: Departure) -> Bool {
-  :withdrawn or :pinned_elsewhere or :lost_to_pin(_) => true
-  :lost_to_breaking(_) or :rose_as_breaking          => true
+  :withdrawn or :pinned_elsewhere or :lost_to_pin(_)                   => true
+  :lost_to_breaking(_) or :rose_as_breaking                            => true
   :rose_to_lead or :outscored_by(_) or :over_topic_limit or :pin_ended => false
-  :swapped or :sorted                                => false
+  :too_old(_) or :swapped or :sorted                                   => false
 }
 
 data Exit { slot: Slot, at: Minute }

@@ -63,6 +63,12 @@ test "a swap forces nothing" {
     == :bounce(30)
 }
 
+test "a story's age forces nothing" {
+  expect verdict([(39, leaves(2, 10, :too_old(39)))]) == :cut_short(29)
+  expect verdict([(40, leaves(2, 0, :too_old(40))), (50, comes(2, each(:pinned, :breaking)))])
+    is none
+}
+
 test "a story's age is averaged over each minute that it's on show" {
   var desk = Desk.new(), placement = Placement.empty(), totals = Totals {}
   desk.apply(10, (try events.parse_line("00:10 publish a uk world 3 A")).event)

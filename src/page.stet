@@ -22,6 +22,7 @@ pub type Departure =
   | rose_to_lead
   | outscored_by(rival: Text)
   | over_topic_limit
+  | too_old(age: Int)
   | pin_ended  // A nation's story was in a UK slot only because of a pin.
   | swapped    // Nothing but overtaking moved it.
   | sorted

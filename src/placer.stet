@@ -5,7 +5,7 @@ import ./events { Minute }
 import ./layout { Slot, lead, section_of }
 import ./page { Page, Placement }
 import ./python { Score }
-import ./rules { Refresh, Stay }
+import ./rules { MaxAge, Refresh, Stay }
 
 // How far a story has to outscore another to take its slot, as a percentage.
 pub type Margin = u16
@@ -13,17 +13,25 @@ pub type Margin = u16
 pub const default_stay: Stay = 30
 pub const default_margin: Margin = 15
 
-// Without `overtake`, no story overtakes another.
+// Without `overtake`, no story overtakes another. Without `max_age`, none goes stale.
 pub data Policy {
   stay: Stay = default_stay,
   margin: Margin = default_margin,
   overtake: Margin? = none,
+  max_age: MaxAge? = none,
 }
 
 // The refresh that claims judge a page by. `place` makes its own, so that one slip can't change
 // both.
 pub spec fn Policy.refresh(self, before: Page, desk: Desk, now: Minute) -> Refresh {
-  Refresh { before, desk, now, stay: @stay, has_overtaking: @overtake is not none }
+  Refresh {
+    before,
+    desk,
+    now,
+    stay: @stay,
+    has_overtaking: @overtake is not none,
+    max_age: @max_age,
+  }
 }
 
 // `scores` needs an entry for every live story.
@@ -81,7 +89,15 @@ pub fn place(
   }
 
   has_overtaking = policy.overtake is not none
-  var next = Draft.start(Refresh { before, desk, now, stay: policy.stay, has_overtaking })
+  var next = Draft.start(Refresh {
+    before,
+    desk,
+    now,
+    stay: policy.stay,
+    has_overtaking,
+    max_age: policy.max_age,
+  })
+
   compete(edit next, Contest { scores, margin: policy.margin })
   if policy.overtake is some(margin) { put_in_order(edit next, Contest { scores, margin }) }
   next.placement

@@ -10,6 +10,7 @@ type Rig {
   departures: Map<Slot, Departure> = Map(),
   moves: List<Move> = [],
   overtake: Margin? = none,
+  max_age: MaxAge? = none,
   now: Minute = 0,
 }
 
@@ -26,7 +27,7 @@ fn Rig.publish(edit self, story: Str, section_and_topic: Str, score: Score) {
 // Refreshes the page at that minute, and returns the UK slots.
 fn Rig.at(edit self, now: Minute) -> Text {
   @now = now
-  placement = place(@page, @desk, @scores, now, Policy { overtake: @overtake })
+  placement = place(@page, @desk, @scores, now, Policy { overtake: @overtake, max_age: @max_age })
   @moves = @page.moves_to(placement)
   @departures = placement.departures
   @page = @page.after(placement, now)
@@ -429,4 +430,80 @@ test "stories swap even when their topic is over its limit" {
   _ = rig.at(20)
   for story in ["x", "y", "z"] { rig.tell("unpin {story}") }
   expect rig.at(30) == "lead - z y x -"
+}
+
+// The stories a to f go stale at minute 60. Any others are published at minute 20.
+fn aging_page() -> Rig { Rig { ..full_page(), max_age: 60, now: 20 } }
+
+test "a story leaves at the maximum age, and a weaker one or none takes its slot" {
+  var rig = aging_page()
+  rig.publish("slight", "uk science", 1)
+  expect rig.at(59) == "a b c d e f"
+  expect rig.at(60) == "slight - - - - -"
+  expect rig.move_of("a") == "uk-1 -> off: too old, at 60 min"
+}
+
+test "a stale story finishes its stay, and counts towards its topic until then" {
+  var rig = Rig { max_age: 10 }
+  rig.publish("rugby", "wales sport", 300)
+  _ = rig.at(0)
+  rig.now = 25
+  rig.publish("darts", "wales sport", 900)
+  _ = rig.at(29)
+  expect rig.show(:wales) == "rugby -"
+  _ = rig.at(30)
+  expect rig.show(:wales) == "darts -" and rig.departures.get(10) == :too_old(30)
+}
+
+test "a pin or breaking news holds an old story, or brings it back, without resetting its age" {
+  var rig = aging_page()
+  rig.tell("pin c uk-3")
+  expect rig.at(60) == "- - c - - -"
+  rig.tell("unpin c")
+  rig.tell("pin e uk-2")
+  rig.tell("breaking f")
+  expect rig.at(60) == "f e - - - -" and rig.at(119) == "f e - - - -"
+  expect rig.at(120) == "- e - - - -" and rig.departures.get(0) == :too_old(120)
+}
+
+test "an old story that's unpinned finishes its stay, and doesn't go home" {
+  var rig = Rig { max_age: 60 }
+  rig.publish("welsh", "wales weather", 900)
+  rig.tell("pin welsh uk-2")
+  _ = rig.at(100)
+  rig.tell("unpin welsh")
+  expect rig.at(129) == "- welsh - - - -"
+  expect rig.at(130) == "- - - - - -" and rig.move_of("welsh") == "uk-2 -> off: too old, at 130 min"
+}
+
+test "a stale story that's displaced during its stay takes no other slot" {
+  var rig = Rig { ..full_page(), max_age: 10 }
+  rig.break_news(10, "fire", "uk weather")
+  rig.tell("pin f uk-2")
+  expect rig.at(10) == "fire f c d e -"
+  expect rig.departures.get(0) == :lost_to_breaking("fire")
+    and rig.departures.get(1) == :lost_to_pin("f")
+}
+
+test "a stale story leaves before its topic is counted" {
+  var rig = aging_page()
+  rig.publish("vote", "uk politics", 200)
+  expect rig.at(30) == "a b c d e vote"
+  rig.publish("poll", "uk politics", 1)
+  rig.tell("pin poll uk-5")
+  expect rig.at(60) == "vote - - - poll -" and rig.departures.get(5) == :rose_to_lead
+}
+
+test "a stale story that's finishing its stay neither leads nor overtakes" {
+  var rig = Rig { max_age: 40, overtake: 0 }
+  rig.publish("lead", "uk world", 900)
+  rig.publish("late", "uk crime", 800)
+  rig.tell("pin late uk-3")
+  _ = rig.at(0)
+  rig.tell("pin late uk-4")
+  _ = rig.at(20)
+  rig.tell("unpin late")
+  rig.publish("x", "uk sport", 2)
+  rig.publish("y", "uk health", 1)
+  expect rig.at(40) == "x y - late - -" and rig.at(50) == "x y - - - -"
 }

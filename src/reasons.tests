@@ -17,6 +17,7 @@ fn check_idle_desk(change: Change) {
       :withdrawn | :pinned_elsewhere | :lost_to_pin(_) => false
       :lost_to_breaking(_) | :rose_as_breaking => false
       :rose_to_lead | :outscored_by(_) | :over_topic_limit | :pin_ended | :swapped | :sorted => true
+      :too_old(_) => true
     }
   }
 }
@@ -53,6 +54,7 @@ pub fn check_both(change: Change) {
         and change.was_broken_into(left.slot)
         and change.was_forced_out(left.slot)
       :rose_as_breaking => move.came?.reason == :breaking and change.rose_as_it_broke(left.slot)
+      :too_old(_) => move.came is none and change.was_free(left.slot)
       :pin_ended =>
         not change.was_forced_out(left.slot) and section_name(left.slot) != record.section(story)
       :rose_to_lead | :outscored_by(_) | :over_topic_limit | :swapped | :sorted =>
@@ -72,7 +74,7 @@ pub fn check_old(change: Change) {
     expect match left.reason {
       :sorted => move.came is not none or is_outscored_everywhere(change, move.story)
       :over_topic_limit => move.came is none and is_crowded_out(change, change.shown, move.story)
-      :rose_to_lead | :outscored_by(_) | :swapped => false
+      :rose_to_lead | :outscored_by(_) | :too_old(_) | :swapped => false
       else => true
     }
   }
@@ -191,7 +193,7 @@ fn is_true_departure(change: Change, opening: Showing, move: Move, left: Left) -
     :outscored_by(rival) =>
       story_in(change.shown, left.slot) == rival and change.beats(rival, move.story)
     :over_topic_limit => is_crowded_out(change, opening, move.story)
-    :swapped | :sorted => false
+    :too_old(_) | :swapped | :sorted => false
     else => true
   }
 }

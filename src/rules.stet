@@ -9,6 +9,9 @@ import ./python { Score }
 // A minimum stay, in minutes.
 pub type Stay = Int where 1 <= it <= day_minutes
 
+// The age in minutes at which a story goes stale.
+pub type MaxAge = Int where 1 <= it <= day_minutes
+
 // The facts that a refresh starts from.
 pub data Refresh {
   before: read Page,
@@ -16,6 +19,7 @@ pub data Refresh {
   now: Minute,
   stay: Stay,
   has_overtaking: Bool,
+  max_age: MaxAge?,
 }
 
 // Whether `shown` may be the page that goes live at this refresh.
@@ -485,6 +489,9 @@ spec fn fits_the_facts(
     }
     :rose_to_lead | :outscored_by(_) | :over_topic_limit | :pin_ended =>
       refresh.now >= occupant.since + refresh.stay
+    :too_old(age) => is_too_old(refresh, story)
+      and refresh.desk.published_at.get(story) == refresh.now - age
+      and refresh.now >= occupant.since + refresh.stay
     :swapped => refresh.has_overtaking and refresh.now >= occupant.since + refresh.stay
     :sorted => false
   }
@@ -640,7 +647,24 @@ spec fn has_pin_or_breaking_news(refresh: Refresh, next: Placement, slot: Slot) 
     or (next.story_in(slot) is some(holder) and refresh.desk.is_breaking(holder, refresh.now))
 }
 
+// The rules say this apart from `is_stale`, so that one slip can't change both.
+pub spec fn is_too_old(refresh: Refresh, story: Str) -> Bool {
+  refresh.max_age is some(limit)
+    and refresh.desk.published_at.get(story) is some(at)
+    and at + limit <= refresh.now
+    and not refresh.desk.is_pinned(story)
+    and not refresh.desk.is_breaking(story, refresh.now)
+}
+
 // Whether a slot has a pin or breaking news in it.
 pub fn Refresh.is_reserved(self, next: Placement, slot: Slot) -> Bool {
   @desk.pins.has(slot) or (next.story_in(slot) is some(story) and @desk.is_breaking(story, @now))
+}
+
+// Whether a story has reached the maximum age, and is neither pinned nor breaking.
+pub fn Refresh.is_stale(self, story: Str) -> Bool {
+  @max_age is some(limit)
+    and @desk.age(story, @now) >= limit
+    and not @desk.is_pinned(story)
+    and not @desk.is_breaking(story, @now)
 }

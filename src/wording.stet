@@ -50,6 +50,7 @@ fn departure(move: Move, left: Left, scores: Map<Text, Score>) -> Text? {
     :outscored_by(rival) =>
       "outscored by {rival}, {score(rival, scores)} to {score(move.story, scores)}"
     :over_topic_limit => "its topic is over the limit"
+    :too_old(age) => "too old, at {minutes(age)}"
     :pin_ended => "no longer pinned to a UK slot"
     :rose_to_lead => "the best story free to lead"
     :pinned_elsewhere | :rose_as_breaking | :swapped => none

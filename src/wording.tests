@@ -15,6 +15,7 @@ test "each move is explained" {
   expect said(:lost_to_pin("b"), none) == "uk-3 -> off: displaced by the pin on b"
   expect said(:lost_to_breaking("b"), none) == "uk-3 -> off: displaced by breaking news, b"
   expect said(:over_topic_limit, none) == "uk-3 -> off: its topic is over the limit"
+  expect said(:too_old(67), none) == "uk-3 -> off: too old, at 67 min"
   expect said(:sorted, none) == "uk-3 -> off: re-sorted, and its score of 200 isn't enough"
   expect said(:sorted, :sorted) == "uk-3 -> wales-1: re-sorted, with a score of 200"
   expect said(:sorted, :sorted_as_breaking)
