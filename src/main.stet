@@ -12,7 +12,7 @@ import ./legacy
 import ./placer { Margin, Policy }
 import ./replay { Replay }
 import ./report { Report }
-import ./rules { Stay }
+import ./rules { MaxAge, Stay }
 
 // Replays a news day through the old homepage placement and the new one, and shows each page that
 // differs, with the reason for every move.
@@ -26,6 +26,8 @@ data Options {
   margin: Margin = placer.default_margin,
   // let a story swap with one above it that it outscores by more than this
   overtake: Margin?,
+  // take a story off the page at this age, once its stay is over, unless it's pinned or breaking
+  max_age: MaxAge?,
 }
   where story is none or (edition is none and not summary),
     "--story can't go with --edition or --summary"
@@ -36,7 +38,8 @@ Options is cli.Cli {
   story as "--story NAME",
   stay as "--stay MINUTES",
   margin as "--margin PERCENT",
-  overtake as "--overtake PERCENT"
+  overtake as "--overtake PERCENT",
+  max_age as "--max-age MINUTES"
 }
 
 data Failure { exit_code: u8, message: Text }
@@ -56,7 +59,13 @@ fn read_day(file: cli.File?) -> Day {
 }
 
 fn compare(news_day: Day, options: Options) -> Text {
-  policy = Policy { stay: options.stay, margin: options.margin, overtake: options.overtake }
+  policy = Policy {
+    stay: options.stay,
+    margin: options.margin,
+    overtake: options.overtake,
+    max_age: options.max_age,
+  }
+
   editions = Edition.all.filter(edition => options.edition is none or options.edition == edition)
   var comparison = Report.new(policy, editions), both_sides = Replay.new(policy)
   both_sides.run(news_day, frame => comparison.add(frame))

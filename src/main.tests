@@ -8,6 +8,7 @@ const short_day: [u8] = embed "../test/short-day.txt"
 const short_report: [u8] = embed "../test/short-day.out"
 const breaking_days: [(Str, [u8])] = embed "../test/breaking/"
 const overtaking_days: [(Str, [u8])] = embed "../test/overtaking/"
+const stale_days: [(Str, [u8])] = embed "../test/stale/"
 
 fn days() -> FakeDisk {
   var disk = FakeDisk.new()
@@ -215,6 +216,37 @@ test "--overtake takes any percentage from 0 to 65535" {
   ])
 }
 
+test "the whole report of a day on which stories go stale" {
+  (name, arguments) = each(
+    ("weaker-or-none", "day --edition wales --max-age 60"),
+    ("between-refreshes", "day --edition ni --max-age 60"),
+    ("unpinned", "day --edition england --max-age 60"),
+    ("breaks-late", "day --story vote --max-age 45"),
+    ("lead", "day --edition scotland --max-age 80 --overtake 25"),
+    ("after-a-pin", "day --edition scotland --max-age 60"),
+    ("invented", "--summary --max-age 480"),
+  )
+  files = Map.of_pairs(stale_days)
+  if files.get("{name}.txt") is some(text) { Fs.files["day"] = copy text }
+  expect shadow(arguments) == 0 and Stdout.out == try files.get("{name}.out")
+}
+
+test "--max-age takes any number of minutes from 1 to 1440" {
+  (age, moves) = each((1, "3 4"), (1440, "3 2"))
+  expect shadow("welsh --stay 5 --max-age {age}") == 0
+  expect has_printed([
+    "The day, with a minimum stay of 5 min, a margin of 15% and a maximum age of {age} min",
+    "Moves {moves}",
+  ])
+}
+
+test "--max-age cuts no stay short" {
+  Fs.files["day"] =
+    concat(["22:00 publish a ni sport 5 A\n22:00 publish b ni sport 1 B\n22:50 withdraw a\n"])
+  expect shadow("day --max-age 60") == 0
+  expect has_printed(["new: b ni-1 -> off too old, at 80 min", "stays cut short 0 0"])
+}
+
 test "the time out of order is counted for each side, in the editions that are shown" {
   (options, minutes) = each(("", 15), ("--edition wales", 15), ("--edition scotland", 0))
   expect shadow("welsh {options}") == 0 and has_printed(["Time out of order 0 min {minutes} min"])
@@ -265,6 +297,9 @@ test "a bad day or option exits with 2, and prints no report" {
     ("short --overtake -1", "--overtake"),
     ("short --overtake 2.5", "--overtake"),
     ("--overtake 65536", "65535"),
+    ("--max-age 0", "1440"),
+    ("--max-age 1441", "1440"),
+    ("short --max-age 1h", "--max-age"),
     ("short --edition france", "--edition"),
     ("short --story nope", "no story named nope"),
     ("short --story cup --summary", "--story can't go with"),

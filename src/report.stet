@@ -163,10 +163,14 @@ pub fn Report.summary(self) -> Text {
 }
 
 fn settings(policy: Policy) -> Text {
-  stay = "a minimum stay of {wording.minutes(policy.stay)}"
-  margin = "a margin of {policy.margin}%"
-  overtake = policy.overtake else return "{stay} and {margin}"
-  "{stay}, {margin} and overtaking at {overtake}%"
+  var parts: List<Text> = [
+    "a minimum stay of {wording.minutes(policy.stay)}",
+    "a margin of {policy.margin}%",
+  ]
+  if policy.overtake is some(percent) { parts.push("overtaking at {percent}%") }
+  if policy.max_age is some(age) { parts.push("a maximum age of {wording.minutes(age)}") }
+  last = parts.size - 1
+  "{parts[..last].join(", ")} and {parts[last]}"
 }
 
 // A line for each slot that a story has had, on each side.
