@@ -63,8 +63,9 @@ fn check_totals(text: Str, policy: Policy, edition: Edition?) {
   Fs.files["day"] = copy text.bytes
   only = if edition is some(chosen) { "--edition {chosen.name}" } else { "" }
   overtake = if policy.overtake is some(percent) { "--overtake {percent}" } else { "" }
-  expect shadow("day --summary --stay {policy.stay} --margin {policy.margin} {overtake} {only}")
-    == 0
+  max_age = if policy.max_age is some(minutes) { "--max-age {minutes}" } else { "" }
+  settings = "--stay {policy.stay} --margin {policy.margin} {overtake} {max_age}"
+  expect shadow("day --summary {settings} {only}") == 0
   expect printed() == totals.summary(text, policy, edition)
 }
 
@@ -90,6 +91,17 @@ test "a random day's totals with overtaking agree with a count of its pages" (
     Policy { stay: 1 + Int(stay) % 45, overtake: u16(percent % 60) },
     edition,
   )
+}
+
+test "a random day's totals with a maximum age agree with a count of its pages" (
+  seed: u64,
+  age: u8,
+  percent: u8?,
+  edition: Edition?,
+) {
+  set_time_limit(240s)
+  overtake = percent.map(drawn => u16(drawn % 60))
+  check_totals(random_day(seed), Policy { overtake, max_age: 1 + Int(age) % 150 }, edition)
 }
 
 test "the totals of a night of breaking news agree with a count of its pages" (seed: u64) {

@@ -97,8 +97,8 @@ pub fn breaking_night(seed: u64) -> Text {
   text
 }
 
-// The rules that both sides keep.
-fn check_page(record: Record, shown: Showing) {
+// The rules that both sides keep. The old side has no maximum age.
+fn check_page(record: Record, shown: Showing, max_age: Int?) {
   for slot, (story, _) in shown {
     expect slot_of(shown, story) == slot
     expect not record.withdrawn.has(story)
@@ -115,7 +115,7 @@ fn check_page(record: Record, shown: Showing) {
           and (record.pinned_to.has(other) or record.break_time(other) >= record.break_time(story))
       }
 
-      if holder is none {
+      if holder is none and not record.is_stale(story, max_age) {
         expect others_on_topic(record, shown, story, slot) >= topic_limit(slot)
       }
     }
@@ -170,7 +170,7 @@ fn check_topics_and_sections(change: Change) {
 fn check_freshness(change: Change) {
   Change { record, shown, .. } = change
   for story, _ in change.outcome.scores {
-    if slot_of(shown, story) is not none { continue }
+    if slot_of(shown, story) is not none or change.is_stale(story) { continue }
     for slot in slots_in(record.section(story)) {
       (holder, since) = shown.get(slot) else continue
       if record.now - since < change.policy.stay or record.is_forced(holder) { continue }
@@ -180,10 +180,28 @@ fn check_freshness(change: Change) {
   }
 }
 
+// A stale story is on the page only to finish a stay. If that's over, and no pin or breaking news
+// has taken its slot, it leaves for its age and for no other reason.
+fn check_ages(change: Change) {
+  Change { record, before, shown, .. } = change
+  for slot, (story, since) in shown {
+    if change.is_stale(story) {
+      expect story_in(before, slot) == story and record.now - since < change.policy.stay
+    }
+  }
+
+  for move in change.outcome.moves {
+    left = move.left else continue
+    expect (left.reason is :too_old(_))
+      == (change.is_stale(move.story) and change.was_free(left.slot))
+  }
+}
+
 // The new side's rules for a refresh that has no overtaking, or hasn't come to it yet.
 fn check_placing(change: Change) {
-  check_page(change.record, change.shown)
+  check_page(change.record, change.shown, change.policy.max_age)
   check_stays(change)
+  check_ages(change)
   breaking.check_slots(change)
   check_topics_and_sections(change)
   check_freshness(change)
@@ -206,8 +224,9 @@ fn check_overtaking(finished: Change, before: Page, frame: Frame, percent: Margi
   check_placing(placed)
 
   overtaking.check(placed, finished, percent)
-  check_page(finished.record, finished.shown)
+  check_page(finished.record, finished.shown, policy.max_age)
   check_stays(finished)
+  check_ages(finished)
   reasons.check_both(finished)
 }
 
@@ -221,7 +240,7 @@ fn check_day(text: Str, policy: Policy) {
       == news_day.events.filter(timed => timed.at == frame.at).map(timed => timed.event)
 
     old_next = shown_after(old_page, frame.old_side, frame.at)
-    check_page(record, old_next)
+    check_page(record, old_next, none)
     reasons.check_old(Change {
       record,
       before: old_page,
@@ -270,6 +289,16 @@ test "every page keeps the rules with overtaking" (seed: u64, stay: u8, margin: 
   })
 }
 
+test "every page keeps the rules with a maximum age" (seed: u64, stay: u8, age: u8, percent: u8?) {
+  set_time_limit(120s)
+  text = if seed % 4 == 3 { breaking_night(seed) } else { random_day(seed) }
+  check_day(text, Policy {
+    stay: 1 + Int(stay) % 90,
+    overtake: percent.map(drawn => u16(drawn % 60)),
+    max_age: 1 + Int(age) % 150,
+  })
+}
+
 const invented_day: Str = embed "../days/storm-day.txt"
 
 test "every page of the invented day keeps the rules" {
@@ -278,4 +307,8 @@ test "every page of the invented day keeps the rules" {
 
 test "every page of the invented day keeps the rules with overtaking" {
   check_day(invented_day, Policy { stay: each(1, 30), overtake: each(0, 25) })
+}
+
+test "every page of the invented day keeps the rules with a maximum age" {
+  check_day(invented_day, Policy { overtake: each(none, 25), max_age: each(1, 240) })
 }

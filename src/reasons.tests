@@ -118,8 +118,8 @@ pub fn check_new(change: Change) {
   }
 }
 
-// The page once pins, breaking news and topic limits have had their way, but no score has won a
-// slot.
+// The page once pins, breaking news, age and topic limits have had their way, but no score has won
+// a slot.
 fn before_the_contest(change: Change) -> Showing {
   var page = copy change.before
   for move in change.outcome.moves {
@@ -141,7 +141,10 @@ fn check_lead(change: Change, opening: Showing) {
   record = change.record
   var best: Text? = none
   for story, _ in record.stories {
-    if record.withdrawn.has(story) or record.section(story) != "uk" { continue }
+    if record.withdrawn.has(story) or record.section(story) != "uk" or change.is_stale(story) {
+      continue
+    }
+
     is_free = match slot_of(opening, story) {
       some(slot) => change.was_free(slot)
       none => others_on_topic(record, opening, story, 0) < 2
@@ -193,7 +196,8 @@ fn is_true_departure(change: Change, opening: Showing, move: Move, left: Left) -
     :outscored_by(rival) =>
       story_in(change.shown, left.slot) == rival and change.beats(rival, move.story)
     :over_topic_limit => is_crowded_out(change, opening, move.story)
-    :too_old(_) | :swapped | :sorted => false
+    :too_old(age) => change.is_stale(move.story) and age == change.record.age(move.story)
+    :swapped | :sorted => false
     else => true
   }
 }

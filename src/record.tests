@@ -8,6 +8,7 @@ import ./replay { Outcome }
 
 pub data Record {
   stories: Map<Text, Story> = Map(),
+  published_at: Map<Text, Int> = Map(),
   withdrawn: Set<Text> = Set(),
   pinned_to: Map<Text, Slot> = Map(),
   broke_at: Map<Text, Int> = Map(),
@@ -27,7 +28,10 @@ pub fn Record.catch_up(edit self, news_day: Day, now: Int) {
 fn Record.note(edit self, at: Int, event: Event) {
   if event is not :publish(_) | :readers(_, _) { @acted_at = at }
   match event {
-    :publish(story) => @stories[story.name] = story
+    :publish(story) => {
+      @stories[story.name] = story
+      @published_at[story.name] = at
+    }
     :readers(_, _) => {}
     :breaking(story) => @broke_at[story] = at
     :pin(story, slot) => if not @withdrawn.has(story) {
@@ -49,6 +53,14 @@ pub fn Record.is_breaking(self, story: Str) -> Bool {
 pub fn Record.break_time(self, story: Str) -> Int { @broke_at.get(story) else panic("it broke") }
 
 pub fn Record.is_forced(self, story: Str) -> Bool { @pinned_to.has(story) or @is_breaking(story) }
+
+pub fn Record.age(self, story: Str) -> Int {
+  @now - (@published_at.get(story) else panic("published"))
+}
+
+pub fn Record.is_stale(self, story: Str, max_age: Int?) -> Bool {
+  max_age is some(minutes) and @age(story) >= minutes and not @is_forced(story)
+}
 
 pub fn Record.has_pin_on(self, slot: Slot) -> Bool { @pinned_to.any((_, to) => to == slot) }
 
@@ -108,6 +120,8 @@ pub data Change {
 }
 
 pub fn Change.score(self, story: Str) -> Int { @outcome.scores.get(story) else panic("it's live") }
+
+pub fn Change.is_stale(self, story: Str) -> Bool { @record.is_stale(story, @policy.max_age) }
 
 pub fn Change.beats(self, story: Str, rival: Str) -> Bool {
   @score(story) * 100 > @score(rival) * (100 + Int(@policy.margin))

@@ -156,9 +156,13 @@ pub fn summary(text: Str, policy: Policy, edition: Edition?) -> List<Text> {
     "Average age on show",
     "Time out of order",
   ]
-  rest = match policy.overtake {
-    some(percent) => ", a margin of {policy.margin}% and overtaking at {percent}%"
-    none => " and a margin of {policy.margin}%"
+  margin = "a margin of {policy.margin}%"
+  rest = match (policy.overtake, policy.max_age) {
+    (none, none) => " and {margin}"
+    (some(percent), none) => ", {margin} and overtaking at {percent}%"
+    (none, some(age)) => ", {margin} and a maximum age of {age} min"
+    (some(percent), some(age)) =>
+      ", {margin}, overtaking at {percent}% and a maximum age of {age} min"
   }
 
   var lines: List<Text> = ["The day, with a minimum stay of {policy.stay} min{rest}", "old new"]

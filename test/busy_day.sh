@@ -20,10 +20,16 @@ awk -v per_minute="${STORIES_PER_MINUTE:-1}" 'BEGIN {
 
 # Each run takes some 20 seconds, so they go side by side.
 "$PROGRAM" day --overtake 0 > overtaking &
+overtaking_run=$!
+"$PROGRAM" day --max-age 20 > stale &
+stale_run=$!
 "$PROGRAM" day > out
-wait $!
+wait $overtaking_run
+wait $stale_run
 
 test "$(grep -c '^[0-9][0-9]:[0-9][0-9]  ' out)" = 1440
 grep -Eq '^ +stays cut short +[1-9][0-9]* +0$' out
 grep -q 'overtaken by' overtaking
 grep -Eq '^ +stays cut short +[1-9][0-9]* +0$' overtaking
+grep -q 'too old, at' stale
+grep -Eq '^ +stays cut short +[1-9][0-9]* +0$' stale
