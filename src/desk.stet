@@ -22,6 +22,7 @@ pub type Desk {
   }
 
   claim every story in @withdrawn { @stories.has(story) }
+  claim every story, _ in @stories { @published_at.has(story) }
   claim every slot, story in @pins {
     not @withdrawn.has(story) and may_show(@stories, story, slot)
   }

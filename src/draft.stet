@@ -12,6 +12,7 @@ pub type Draft { pub readonly refresh: Refresh, pub readonly placement: Placemen
   claim rules.keeps_to_sections(@refresh, @placement)
   claim rules.keeps_topic_limits(@refresh, @placement)
   claim rules.keeps_stays(@refresh, @placement)
+  claim rules.keeps_max_age(@refresh, @placement)
   claim rules.shows_breaking_news(@refresh, @placement)
   claim rules.holds_breaking_news(@refresh, @placement)
   claim rules.puts_breaking_news_highest(@refresh, @placement)
@@ -312,7 +313,19 @@ fn break_time_in(desk: Desk, next: Placement, slot: Slot) -> Int {
 
 // Only an editor or breaking news can cut a stay short, so a stale story finishes its stay first.
 fn drop_stale(refresh: Refresh, edit next: Placement) {
+  proved require keeps_editors_rules(refresh, next), rules.shows_breaking_news(refresh, next)
+  claim keeps_editors_rules(refresh, next), rules.shows_breaking_news(refresh, next)
+  claim rules.keeps_max_age(refresh, next)
+
   for slot, Occupant { story, since } in refresh.before.occupants {
+    invariant keeps_editors_rules(refresh, next), rules.shows_breaking_news(refresh, next)
+    invariant every other, was in refresh.before.occupants {
+      _rest.has(other)
+        or next.story_in(other) != was.story
+        or not rules.is_too_old(refresh, was.story)
+        or refresh.now < was.since + refresh.stay
+    }
+
     if next.story_in(slot) == story
         and refresh.now >= since + refresh.stay
         and refresh.is_stale(story) {

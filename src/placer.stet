@@ -83,6 +83,17 @@ pub fn place(
     rules.scores_keep_a_page_varied(refresh, result, before.after(result, now))
   }
 
+  // Readers see a story past the maximum age only for a pin, for breaking news, or for the rest of
+  // a stay that had already begun.
+  claim if policy.max_age is some(limit) {
+    every slot, occupant in before.after(result, now).occupants {
+      (desk.published_at.get(occupant.story) is some(at) and now - at < limit)
+        or desk.pins.get(slot) == occupant.story
+        or desk.is_breaking(occupant.story, now)
+        or (before.occupants.get(slot) == occupant and now - occupant.since < policy.stay)
+    }
+  }
+
   // With overtaking, no strong story is left below a weak one if both were free to move.
   claim if policy.overtake is some(percent) {
     rules.is_in_order(refresh, before.after(result, now), scores, percent)
@@ -126,7 +137,7 @@ fn compete(edit next: Draft, contest: Contest) {
   for index, story in ranked {
     invariant every slot: Slot { is_at_home_if_open(next, slot) }
     invariant every done in ranked[..index] {
-      rules.has_no_gap_for(next.refresh.desk, next.placement, done)
+      rules.has_no_gap_for(next.refresh, next.placement, done)
     }
 
     offer_a_slot(edit next, contest, story)
@@ -222,10 +233,10 @@ fn offer_a_slot(edit next: Draft, contest: Contest, story: Str) {
   proved require every slot: Slot { is_at_home_if_open(next, slot) }
   claim identical(next.refresh, old next.refresh)
   claim every slot: Slot { is_at_home_if_open(next, slot) }
-  claim rules.has_no_gap_for(next.refresh.desk, next.placement, story)
+  claim rules.has_no_gap_for(next.refresh, next.placement, story)
   claim every other: Text {
-    if rules.has_no_gap_for(next.refresh.desk, old next.placement, other) {
-      rules.has_no_gap_for(next.refresh.desk, next.placement, other)
+    if rules.has_no_gap_for(next.refresh, old next.placement, other) {
+      rules.has_no_gap_for(next.refresh, next.placement, other)
     }
   }
 
@@ -249,7 +260,7 @@ fn offer_a_slot(edit next: Draft, contest: Contest, story: Str) {
   if not contest.beats(story, next.placement.story_in(weakest)) { return }
   spec earlier = next.placement
   next.award(weakest, story)
-  proof rules.newcomer_opens_no_gap(next.refresh.desk, earlier, next.placement, story, weakest)
+  proof rules.newcomer_opens_no_gap(next.refresh, earlier, next.placement, story, weakest)
 }
 
 // Goes once down each section, and lets strong stories overtake weak ones.

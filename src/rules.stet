@@ -37,6 +37,7 @@ pub spec fn keeps_all(refresh: Refresh, next: Placement) -> Bool {
     and keeps_topic_limits(refresh, next)
     and fills_gaps(refresh, next)
     and keeps_stays(refresh, next)
+    and keeps_max_age(refresh, next)
     and shows_breaking_news(refresh, next)
     and holds_breaking_news(refresh, next)
     and puts_breaking_news_highest(refresh, next)
@@ -131,12 +132,13 @@ pub spec fn shares_topic(
 
 // No slot is left empty while a story that could fill it waits.
 pub spec fn fills_gaps(refresh: Refresh, next: Placement) -> Bool {
-  every story, _ in refresh.desk.stories { has_no_gap_for(refresh.desk, next, story) }
+  every story, _ in refresh.desk.stories { has_no_gap_for(refresh, next, story) }
 }
 
-// If a story is waiting, its section has no empty slot, or its topic is full there.
-pub spec fn has_no_gap_for(newsdesk: Desk, next: Placement, story: Str) -> Bool {
-  if newsdesk.is_live(story) and next.slot_of(story) is none {
+// If a story is waiting and isn't stale, its section has no empty slot, or its topic is full there.
+pub spec fn has_no_gap_for(refresh: Refresh, next: Placement, story: Str) -> Bool {
+  newsdesk = refresh.desk
+  if newsdesk.is_live(story) and next.slot_of(story) is none and not is_too_old(refresh, story) {
     every slot: Slot {
       next.story_in(slot) is not none
         or newsdesk.stories.get(story)?.section != section_of(slot)
@@ -150,18 +152,20 @@ pub spec fn has_no_gap_for(newsdesk: Desk, next: Placement, story: Str) -> Bool 
 // A newcomer replaces a story only if it fits no gap. If there's a gap, the two then have one
 // topic, so no story fits it that didn't before.
 pub proof fn newcomer_opens_no_gap(
-  newsdesk: Desk,
+  refresh: Refresh,
   earlier: Placement,
   next: Placement,
   story: Str,
   slot: Slot,
 ) {
-  require newsdesk.is_live(story), earlier.slot_of(story) is none
-  require newsdesk.stories.get(story)?.section == section_of(slot)
-  require has_room(newsdesk, earlier, story, slot)
+  require refresh.desk.is_live(story),
+    earlier.slot_of(story) is none,
+    not is_too_old(refresh, story)
+  require refresh.desk.stories.get(story)?.section == section_of(slot)
+  require has_room(refresh.desk, earlier, story, slot)
   require if earlier.story_in(slot) is some(holder) {
-    newsdesk.stories.get(holder)?.section == section_of(slot)
-      and has_no_gap_for(newsdesk, earlier, story)
+    refresh.desk.stories.get(holder)?.section == section_of(slot)
+      and has_no_gap_for(refresh, earlier, story)
   }
 
   require every other: Slot {
@@ -169,22 +173,22 @@ pub proof fn newcomer_opens_no_gap(
   }
 
   claim every other: Text {
-    if has_no_gap_for(newsdesk, earlier, other) { has_no_gap_for(newsdesk, next, other) }
+    if has_no_gap_for(refresh, earlier, other) { has_no_gap_for(refresh, next, other) }
   }
 
   prove every gap: Slot {
     if earlier.story_in(slot) is some(holder)
         and earlier.story_in(gap) is none
         and section_of(gap) == section_of(slot) {
-      have_one_topic(newsdesk, holder, story)
+      have_one_topic(refresh.desk, holder, story)
     }
   }
 
   prove every other: Text {
     every gap: Slot {
       every first: Slot {
-        if next.story_in(gap) is none and shares_topic(newsdesk, earlier, other, gap, first) {
-          shares_topic(newsdesk, next, other, gap, first)
+        if next.story_in(gap) is none and shares_topic(refresh.desk, earlier, other, gap, first) {
+          shares_topic(refresh.desk, next, other, gap, first)
         }
       }
     }
@@ -282,6 +286,17 @@ pub spec fn keeps_stays(refresh: Refresh, next: Placement) -> Bool {
     refresh.now >= occupant.since + refresh.stay
       or is_kept_or_called_away(refresh, next, occupant.story, slot)
       or (next.story_in(slot) is some(rival) and may_break_in(refresh, next, rival, slot))
+  }
+}
+
+// A stale story comes to no slot, and keeps the one that it has only until its stay ends.
+pub spec fn keeps_max_age(refresh: Refresh, next: Placement) -> Bool {
+  every slot: Slot {
+    if next.story_in(slot) is some(story) and is_too_old(refresh, story) {
+      refresh.before.occupants.get(slot) is some(occupant)
+        and occupant.story == story
+        and refresh.now < occupant.since + refresh.stay
+    }
   }
 }
 
@@ -663,6 +678,8 @@ pub fn Refresh.is_reserved(self, next: Placement, slot: Slot) -> Bool {
 
 // Whether a story has reached the maximum age, and is neither pinned nor breaking.
 pub fn Refresh.is_stale(self, story: Str) -> Bool {
+  claim result == is_too_old(self, story)
+
   @max_age is some(limit)
     and @desk.age(story, @now) >= limit
     and not @desk.is_pinned(story)
