@@ -15,6 +15,7 @@ Building needs Python 3.11 and a C compiler. Keep the whole of out/ together, si
     out/shadow --story resignation     # where one story has been, and for how long
     out/shadow --stay 60 --margin 25   # try a steadier page
     out/shadow --overtake 25           # let strong stories overtake weak ones
+    out/shadow --max-age 240           # take stories off the page once they're four hours old
     out/shadow test/short-day.txt      # a day of your own
 
 Here's part of the Welsh edition's day. A `*` marks a slot that differs.
@@ -53,7 +54,9 @@ The old module, legacy/homepage.py, scores a story by its priority, its age, its
 5. A topic may have two UK slots, and one of each nation's. Pins and breaking news can go over that, and then the topic's weakest story goes when its stay ends.
 6. With `--overtake PERCENT`, from 0 to 65535, each section is then put in order. Going down it once, each *movable* story swaps with the best movable one below it, if that outscores it by more than PERCENT. A story is movable if it isn't the lead, pinned or breaking, and has finished its stay or has only come to its slot in this refresh. However often it swaps, it makes one move.
 
-A move that no editor or breaking news forced is **needless** if it cuts a stay short, if it's a *bounce* (a return to the page, or to the last slot, within an hour of leaving) or if it's a *shuffle* (a change of slot within a section, other than to or from the lead). Both sides are judged alike, and each move is counted once. A swap forces nothing, so it's often a shuffle or a bounce.
+With `--max-age MINUTES`, from 1 to 1440, a story is **stale** once that long has passed since it was published, except while it's pinned or breaking. Straight after step 2, each stale story whose stay is over leaves the page, as "too old, at 67 min". One that's in its stay finishes it first, since only an editor or breaking news may cut a stay short. Stale stories are passed over for every slot, so a slot may go to a weaker story or be left empty. A pin or breaking news still brings an old story back. The option adds no refreshes, and doesn't affect the old side.
+
+A move that no editor or breaking news forced is **needless** if it cuts a stay short, if it's a *bounce* (a return to the page, or to the last slot, within an hour of leaving) or if it's a *shuffle* (a change of slot within a section, other than to or from the lead). Both sides are judged alike, and each move is counted once. A swap forces nothing, so it's often a shuffle or a bounce. Nor does a story's age.
 
 A page is **out of order** while a story outscores one above it in the same section by more than 50%, leaving out those that are pinned or breaking. The totals give each side's time out of order, with or without `--overtake`.
 
@@ -70,7 +73,7 @@ A day is a UTF-8 file with an event on each line, in order of time. A line may e
 `publish` takes a name (a to z, digits and hyphens), a section (uk, england, scotland, wales or ni), a topic (politics, business, health, world, weather, crime, science, culture or sport), a priority from 1 to 5 (the highest) and a headline. `readers` says how many are reading the story now.
 
 ## What's proved
-These hold for every page that the new side shows, all through any day, whatever scores Python gives it, with or without `--overtake`. src/rules.stet states them.
+These hold for every page that the new side shows, all through any day, whatever scores Python gives it, with or without `--overtake` and `--max-age`. src/rules.stet states them.
 - No story is in two slots, so none appears twice on any edition.
 - No story is on it from the minute that the day withdraws it, even one that was pinned.
 - A story keeps its slot until its minimum stay ends, unless it's withdrawn, an editor pins it elsewhere or pins another story there, breaking news takes the slot, or it rises in the minute when it breaks.
@@ -80,15 +83,17 @@ These hold for every page that the new side shows, all through any day, whatever
 - Breaking news replaces a breaking story only if it broke in a later minute, has no slot of its own to keep, and finds all of its section held by pins and breaking news. The story that goes is the oldest there that isn't pinned, or the lower of two that broke in one minute.
 - A nation's slots show only that nation's stories, and a story comes to a slot outside its section only by a pin.
 - A story that comes to a slot without a pin or breaking news leaves its topic within the limit. The exception is a story that could have kept a slot in the same section, and so adds nothing to the topic. Without `--overtake`, that's only one that rises to the lead.
-- A slot is empty only if its section has no waiting story that would fit the topic limit.
-- Each story that leaves a slot is given a reason. A reason that names a withdrawal, a pin or breaking news is true, and any other is given only after the stay.
+- A slot is empty only if its section has no waiting story that isn't stale and would fit the topic limit.
+- Each story that leaves a slot is given a reason. A reason that names a withdrawal, a pin or breaking news is true, and any other is given only after the stay. "Too old" is said only of a stale story, and with its true age.
 - A story's coming to a slot is put down to a pin just if it's pinned there, and to breaking news just if it's breaking and isn't pinned.
+- A stale story never comes to a slot, and no refresh leaves one on the page once its stay is over.
+- Age never takes a pinned story or breaking news off the page, or keeps one off it, since the rules above for those make no exception for it.
 - With `--overtake`, no refresh leaves a movable story below a movable story of its section that it outscores by more than PERCENT.
 - Overtaking moves only movable stories, so it never cuts a stay short, or moves the lead, a pinned story or breaking news. Each story stays in its section, so each edition has the same stories after it as before.
 
 Those rely on the desk and the replay, of which this is proved:
 - A withdrawal is recorded at once and for good. A pin or breaking news is recorded at once unless the story is withdrawn. Nothing is withdrawn, pinned or breaking without its event.
-- A pin lasts just until its story is unpinned, withdrawn or pinned elsewhere, or another story's pin takes the slot. A story is breaking for an hour from its latest `breaking`. Its section and topic never change.
+- A pin lasts just until its story is unpinned, withdrawn or pinned elsewhere, or another story's pin takes the slot. A story is breaking for an hour from its latest `breaking`. Its section, its topic and the time when it was published never change.
 - The page is refreshed at each event and at least every ten minutes, from the first event until midnight. Each refresh starts from the page of the one before, with a desk that has heard all the events so far, in order, and no others.
 
 The proofs start from a day that has been read, and stop at the pages and reasons that the replay works out. They take the table of which slot is in which section as given. They don't say that Python answers or that a run finishes, and a page that was filled with the worst stories and never freshened would meet them.
@@ -98,6 +103,7 @@ The proofs start from a day that has been read, and stop at the pages and reason
 **Only tested:**
 - That better stories do get on the page, in the slots described above, and that a story leaves once it's free to if its topic is over the limit or its pin to a UK slot has ended.
 - The order in which several breaking stories take the slots that are free, and which of two that broke in the same minute gets a slot. Also that a story does rise as it breaks.
+- That a stale story's leaving is put down to its age and not to its topic or its pin's end, and that it leaves before its topic is counted.
 - Which swaps are made, and that each is won by more than PERCENT.
 - The new side's other reasons, including those for swaps, all of the old side's, and the list of moves that's made from them.
 - Which moves are needless, the totals, and what's printed.
