@@ -74,34 +74,49 @@ A day is a UTF-8 file with an event on each line, in order of time. A line may e
 
 ## What's proved
 These hold for every page that the new side shows, all through any day, whatever scores Python gives it, with or without `--overtake` and `--max-age`. src/rules.stet states them.
+
+**The page**
 - No story is in two slots, so none appears twice on any edition.
-- No story is on it from the minute that the day withdraws it, even one that was pinned.
+- A withdrawn story is off the page from the minute of its withdrawal, even if it was pinned.
 - A story keeps its slot until its minimum stay ends, unless it's withdrawn, an editor pins it elsewhere or pins another story there, breaking news takes the slot, or it rises in the minute when it breaks.
 - Each story that's pinned is in the slot that it's pinned to.
-- In every minute, a breaking story that hasn't been withdrawn is on it, unless each slot of its section has a pin or a story that broke at least as recently. Pins aside, it comes to a slot only if pins and other breaking news hold all those above it in its section.
-- Once it's on the page, a breaking story leaves its slot during its hour only for a pin or a withdrawal, to rise in the minute when it breaks, or because breaking news replaces it.
-- Breaking news replaces a breaking story only if it broke in a later minute, has no slot of its own to keep, and finds all of its section held by pins and breaking news. The story that goes is the oldest there that isn't pinned, or the lower of two that broke in one minute.
 - A nation's slots show only that nation's stories, and a story comes to a slot outside its section only by a pin.
-- A story that comes to a slot without a pin or breaking news leaves its topic within the limit. The exception is a story that could have kept a slot in the same section, and so adds nothing to the topic. Without `--overtake`, that's only one that rises to the lead.
-- A slot is empty only if its section has no waiting story that isn't stale and would fit the topic limit.
-- Each story that leaves a slot is given a reason. A reason that names a withdrawal, a pin or breaking news is true, and any other is given only after the stay. "Too old" is said only of a stale story, and with its true age.
-- A story's coming to a slot is put down to a pin just if it's pinned there, and to breaking news just if it's breaking and isn't pinned.
-- A stale story never comes to a slot, and no refresh leaves one on the page once its stay is over.
-- Age never takes a pinned story or breaking news off the page, or keeps one off it, since the rules above for those make no exception for it.
-- With `--overtake`, no refresh leaves a movable story below a movable story of its section that it outscores by more than PERCENT.
-- Overtaking moves only movable stories, so it never cuts a stay short, or moves the lead, a pinned story or breaking news. Each story stays in its section, so each edition has the same stories after it as before.
+- Only a pin or breaking news can put a topic over its limit. While it's over, its stories may still rise to the lead or swap slots, since that adds none.
+- A slot is empty only if each of its section's stories that's off the page is withdrawn, stale or ruled out by the topic limit. The lead can still be empty while there are stories below it.
 
-Those rely on the desk and the replay, of which this is proved:
+**Breaking news**
+- In every minute, a breaking story that hasn't been withdrawn is on the page, unless each slot of its section has a pin or a story that broke at least as recently.
+- When it comes to a slot without a pin, only pins and other breaking news are above it in its section.
+- During its hour, it leaves its slot only for a pin or a withdrawal, to rise in the minute when it breaks, or because other breaking news replaces it.
+- It's replaced only by a story that broke in a later minute, has no slot of its own to keep, and finds all of its section held by pins and breaking news. The story that goes is the oldest news there that isn't pinned, or the lower of two that broke in one minute.
+
+**With `--max-age`**
+- A stale story never comes to a slot, and no refresh leaves one on the page once its stay is over.
+- Age never takes a pinned story or breaking news off the page, or keeps one off it.
+
+**With `--overtake`**
+- No refresh leaves a movable story below a movable story of its section that it outscores by more than PERCENT.
+- Overtaking moves only movable stories, so it never cuts a stay short, or moves the lead, a pinned story or breaking news.
+- It doesn't change which stories that refresh shows on any edition. But a swap starts new stays, so later pages may have different stories.
+
+**Reasons**
+- Each story that leaves a slot is given a reason.
+- If the reason is that it's withdrawn, is pinned elsewhere, rises as it breaks, or is displaced by a pin or breaking news, that's true. "Too old" is said only of a stale story, and with its true age.
+- Any other reason is given only after the story's stay. That it's true is only tested, and that includes "no longer pinned to a UK slot".
+- A story that comes to a slot is said to be "pinned by an editor" if it's pinned there, and "breaking news" if it's breaking and isn't pinned. Neither is said of any other.
+
+**The day's events**
 - A withdrawal is recorded at once and for good. A pin or breaking news is recorded at once unless the story is withdrawn. Nothing is withdrawn, pinned or breaking without its event.
 - A pin lasts just until its story is unpinned, withdrawn or pinned elsewhere, or another story's pin takes the slot. A story is breaking for an hour from its latest `breaking`. Its section, its topic and the time when it was published never change.
-- The page is refreshed at each event and at least every ten minutes, from the first event until midnight. Each refresh starts from the page of the one before, with a desk that has heard all the events so far, in order, and no others.
+- The page is refreshed at each event and at least every ten minutes, from the first event until midnight. Each refresh starts from the page before, and knows of all the events so far, in order, and no others.
 
-The proofs start from a day that has been read, and stop at the pages and reasons that the replay works out. They take the table of which slot is in which section as given. They don't say that Python answers or that a run finishes, and a page that was filled with the worst stories and never freshened would meet them.
+The proofs start from a day that has been read, and stop at the pages and reasons that the new placement works out, before they're made into a report. They take the table of which slot is in which section as given. They don't say that Python answers or that a run finishes. Nor do they say that the best stories are chosen: a page that was filled with the worst ones would meet them.
 
 **Checked on every refresh:** Python scores every live story, and the old page has no withdrawn story and none twice. Otherwise the replay stops.
 
 **Only tested:**
-- That better stories do get on the page, in the slots described above, and that a story leaves once it's free to if its topic is over the limit or its pin to a UK slot has ended.
+- Which story leads, and that better stories do get on the page, in the slots described above.
+- That a story leaves once it's free to, if its topic is over the limit or its pin to a UK slot has ended.
 - The order in which several breaking stories take the slots that are free, and which of two that broke in the same minute gets a slot. Also that a story does rise as it breaks.
 - That a stale story's leaving is put down to its age and not to its topic or its pin's end, and that it leaves before its topic is counted.
 - Which swaps are made, and that each is won by more than PERCENT.
