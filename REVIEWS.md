@@ -1,5 +1,47 @@
 # Reviews
 
+## 2027-01-07, at e91eff9
+One new bug, a small one, in a reason on the old side. The code hasn't changed since the review below, so its bug is still there. Nothing that I tried broke SPEC.md's three rules or panicked.
+
+### Bug: the best story is told that its score "isn't enough", when breaking news put it off the page
+With no options:
+
+    22:00 publish flood wales weather 1 Lane flooded
+    22:00 breaking flood
+    22:05 publish crash wales crime 1 Van hits a bollard
+    22:05 breaking crash
+    22:10 publish senedd wales politics 5 First minister resigns
+    22:10 pin senedd wales-1
+    22:20 unpin senedd
+
+**The right answer:** at 22:20, the old side's reason for senedd names breaking news, as the new side's does. Rule 8 in NOTES.md promises a true reason for every move. senedd outscores both stories that are left, by over three to one, and it goes only because flood is breaking and needs a slot. Without `breaking flood`, it stays on the page.
+
+**What it did:**
+
+    old:  crash   wales-2 -> wales-1  re-sorted while it's breaking, with a score of 142 [needless: stay cut short at 10 min]
+    old:  flood   off -> wales-2      breaking news
+    old:  senedd  wales-1 -> off      re-sorted, and its score of 482 isn't enough [needless: stay cut short at 10 min]
+    new:  flood   off -> wales-1      breaking news
+    new:  senedd  wales-1 -> off      displaced by breaking news, flood
+
+No score would be enough: with the most readers allowed, it's "its score of 1014 isn't enough". The totals are affected too. Both sides drop senedd in the same minute for the same cause, but only the old one is charged with a stay cut short, and then with a bounce when senedd returns at 23:00. Pin it to wales-2 instead, and the old side says "displaced by breaking news, flood", and is charged with neither.
+
+Twelve of 15,000 random days showed it, and the invented day didn't. `is_outscored_everywhere` in src/reasons.tests accepts this reason.
+
+### For the owner to decide
+Each of these is as README.md or NOTES.md says, but could hurt.
+- **Breaking news doesn't move up when the lead goes, so anything may lead above it.** A priority 5 story breaks at 22:00, and a priority 1 story is published at 22:10. A priority 5 quake breaks at 22:40, into uk-2. Withdraw the first at 22:45. uk-1 is empty until 23:10, and then the priority 1 story leads until 23:40, above the quake. The old module leads with the quake throughout.
+- **Unpinning doesn't undo a mistaken pin of a nation's breaking story.** A priority 1 Welsh story breaks and is pinned to uk-1 at 22:00, and is unpinned at 22:01. It leads every edition until 23:00, and a priority 5 UK story that breaks at 22:05 goes below it. The old module sends it home at 22:01.
+- **The topic limit can take off the lead, and leave uk-1 empty.** A priority 5 politics story leads from 22:00. Pin two weak politics stories to uk-5 and uk-6 at 22:20, and it goes at 22:30, though README.md's step 5 says that "the topic's weakest story goes". uk-1 stays empty if no story is waiting and the others are pinned or in their stays. NOTES.md warns of that only for a withdrawn or stale lead.
+
+### What I tried
+I looked at what the review below didn't list.
+- 15,000 short random days, many of them thick with pins and breaking news, and the invented day with 36 sets of options. A separate script checked each "needless" verdict and their totals, each cell of the side-by-side tables, and the scores in each swap. It compared the old side's pages with the module's own, looked for a better story left waiting, and looked for a refresh that's the same on both sides but is forced on only one. On a third of the days it checked `--story` and `--edition` too. All of those were right.
+- On 8 of those days, a story left as "over the limit", and its topic was under the limit once the refresh was over, since another of that topic was then outscored. It was true when it was decided, so I haven't counted it.
+- `stet release` in a fresh clone, as README.md gives it. Its report of the invented day is the same as the build's. README.md's figures and its sample page are right.
+- The report piped back in, a day given twice over, a folder as the day, a day replaced during a run, and eight runs at once. Also an empty or hostile environment, closed input, an odd path, and the Python folder with one part or another missing. Each gave the right report, or was refused with exit code 2.
+- Size: a name of 1 MB with a headline of 10 MB, 50,000 stories that break and are pinned in one minute, and 40 breaking events in every minute of a day. Each took under 3 s.
+
 ## 2027-01-07, at ccb073d
 One bug, in the choice of the lead. Nothing that I tried broke SPEC.md's three rules, panicked or gave a wrong total.
 
