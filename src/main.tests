@@ -7,6 +7,7 @@ import ./totals
 const short_day: [u8] = embed "../test/short-day.txt"
 const short_report: [u8] = embed "../test/short-day.out"
 const breaking_days: [(Str, [u8])] = embed "../test/breaking/"
+const lead_days: [(Str, [u8])] = embed "../test/lead/"
 const overtaking_days: [(Str, [u8])] = embed "../test/overtaking/"
 const stale_days: [(Str, [u8])] = embed "../test/stale/"
 
@@ -202,6 +203,22 @@ test "the whole report of a day on which newer breaking news replaces older" {
   files = Map.of_pairs(breaking_days)
   Fs.files["day"] = copy try files.get("{name}.txt")
   expect shadow("day {options}") == 0 and Stdout.out == try files.get("{name}.out")
+}
+
+test "the whole report of a day on which the best story should take the lead" {
+  (name, options) = each(
+    ("gap", "--edition england"),
+    ("past-other-news", "--edition ni"),
+    ("bounce", "--edition scotland"),
+  )
+  files = Map.of_pairs(lead_days)
+  Fs.files["day"] = copy try files.get("{name}.txt")
+  expect shadow("day {options}") == 0 and Stdout.out == try files.get("{name}.out")
+}
+
+test "on the invented day, breaking news takes the lead once its stay is over" {
+  expect shadow("--story strike-off") == 0
+  expect printed().any(line => line.starts_with("new: uk-1 from 16:45"))
 }
 
 test "the whole report of a day on which a strong story is below a weak one" {
