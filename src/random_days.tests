@@ -180,6 +180,19 @@ fn check_freshness(change: Change) {
   }
 }
 
+// No story is made the lead for its score above a UK story that outscores it, unless that one is
+// pinned or is in a stay that began earlier. This doesn't ask who was free to lead.
+fn check_nothing_better_below(change: Change) {
+  Change { record, before, shown, .. } = change
+  leader = story_in(shown, 0) else return
+  if story_in(before, 0) == leader or record.has_pin_on(0) or change.was_broken_into(0) { return }
+  for _, (story, since) in shown {
+    if record.section(story) == "uk" and change.score(story) > change.score(leader) {
+      expect record.pinned_to.has(story) or 0 < record.now - since < change.policy.stay
+    }
+  }
+}
+
 // A stale story is on the page only to finish a stay. If that's over, and no pin or breaking news
 // has taken its slot, it leaves for its age and for no other reason.
 fn check_ages(change: Change) {
@@ -205,6 +218,7 @@ fn check_placing(change: Change) {
   breaking.check_slots(change)
   check_topics_and_sections(change)
   check_freshness(change)
+  check_nothing_better_below(change)
   reasons.check_new(change)
 }
 
@@ -227,6 +241,7 @@ fn check_overtaking(finished: Change, before: Page, frame: Frame, percent: Margi
   check_page(finished.record, finished.shown, policy.max_age)
   check_stays(finished)
   check_ages(finished)
+  check_nothing_better_below(finished)
   reasons.check_both(finished)
 }
 
