@@ -28,10 +28,11 @@
 - Events in the same minute are applied in the file's order, and followed by one refresh.
 - A pin replaces the slot's earlier pin, and pinning a story again moves it. Pinning or unpinning a story where it is doesn't restart its stay.
 - A nation's story reaches a UK slot only by a pin, and then leaves the nation's slot. Once it's unpinned, its stay is over and it isn't breaking, it competes for its nation's slots again, unless it's stale.
-- A story that's already on the page rises as breaking news only in the minute when it breaks, and not if it's pinned. One that loses its slot to a pin is placed afresh, which may be higher, and may cut the lead's stay short. If several breaking stories need a slot, the latest goes first. Of two that broke in the same minute, it's the one whose first `breaking` of the day came first, whatever their scores.
+- A story that's already on the page rises because it's breaking only in the minute when it breaks, and not if it's pinned. One that loses its slot to a pin is placed afresh, which may be higher, and may cut the lead's stay short. If several breaking stories need a slot, the latest goes first. Of two that broke in the same minute, it's the one whose first `breaking` of the day came first, whatever their scores.
 - A breaking story that has no slot, and finds all of its section held by pins and breaking news, takes the slot of the oldest breaking story there that isn't pinned. That's the one whose latest `breaking` came earliest, and of two in the same minute, the one lower on the page. Scores and stays play no part. If that story didn't break in an earlier minute than it did, it waits.
-- That applies at every refresh. So a breaking story that loses its slot to a pin can replace an older one, and a waiting one replaces an older one as soon as that's unpinned. A story that keeps its slot never rises over other breaking news.
+- That applies at every refresh. So a breaking story that loses its slot to a pin can replace an older one, and a waiting one replaces an older one as soon as that's unpinned. A story that keeps its slot rises over other breaking news only by winning the lead.
 - A replaced story is breaking until its hour ends, and is placed afresh by the same rules, so it comes back at once if a slot is freed. A nation's story that's replaced in a UK slot goes to its nation's slots as breaking news in the same refresh.
+- Breaking news that wins the lead by its score has the reason "the best story free to lead; breaking news". Neither its move nor the old lead's is forced, so either may be needless. It starts a new stay, but not a new hour.
 - Another `breaking` for a story starts its hour again and makes it the newest, and it may rise again in that minute.
 - A displaced story that isn't stale competes at once for any slot that's open, and starts a new stay there.
 - Stale stories leave once pins and breaking news have taken their slots, and before anything else is decided. The reason is "too old, at 67 min", with the story's age at that refresh, even if its topic is over the limit or its pin to a UK slot has ended. One whose slot a pin or breaking news has taken is displaced as usual.

@@ -2,7 +2,7 @@
 
 `shadow` tries out a new way to fill a broadcaster's homepage, beside the old Python module that does it now. It keeps that module's scores and replaces its placement. It replays a news day through both, and shows each page that differs, with the reason for every move.
 
-On the invented day that's built in, the old placement makes 470 moves, of which 329 are needless. The new one makes 167, of which 7 are needless, and the average age of its stories is the same. The price is order: the new page is out of order for 976 minutes, and the old one never is. With `--overtake 15`, that falls to 163 minutes, for 229 moves, of which 66 are needless.
+On the invented day that's built in, the old placement makes 470 moves, of which 329 are needless. The new one makes 169, of which 7 are needless, and the average age of its stories is the same. The price is order: the new page is out of order for 976 minutes, and the old one never is. With `--overtake 15`, that falls to 163 minutes, for 230 moves, of which 65 are needless.
 
 ## Running it
 Building needs Python 3.11 and a C compiler. Keep the whole of out/ together, since it holds the Python module too.
@@ -48,9 +48,9 @@ England, Scotland, Wales and Northern Ireland each have an edition. It shows six
 The old module, legacy/homepage.py, scores a story by its priority, its age, its readers and its time on show. Then it sorts the whole page again. The new placement starts from the page before, and at each refresh:
 
 1. Withdrawn stories leave, and pinned ones take their slots.
-2. Breaking news takes the highest slot of its section that has no pin or other breaking news. If there's none, a story that has no slot replaces the oldest unpinned breaking story there, so long as that broke in an earlier minute. It's breaking for an hour, and scores can't move it meanwhile.
+2. Breaking news takes the highest slot of its section that has no pin or other breaking news. If there's none, a story that has no slot replaces the oldest unpinned breaking story there, so long as that broke in an earlier minute. It's breaking for an hour, and meanwhile scores can move it only to the lead, by step 4.
 3. Every other story keeps its slot for a minimum stay of 30 minutes (`--stay`).
-4. After its stay, a story can be replaced by one that outscores it by more than 15% (`--margin`). The best story that's free to move may take the lead. Any other newcomer takes a gap or the weakest story's slot, and nothing is reordered unless you ask for step 6.
+4. After its stay, a story can be replaced by one that outscores it by more than 15% (`--margin`). The best UK story that's *free to lead* takes the lead in that way, or if it's empty, but a lead that's pinned, breaking or in its stay can't be won. A story on the page is free to lead if it isn't pinned and has finished its stay, even if it's breaking. A waiting one is if it fits the topic limit. Any other newcomer takes a gap or the weakest story's slot, and nothing is reordered unless you ask for step 6.
 5. A topic may have two UK slots, and one of each nation's. Pins and breaking news can go over that, and then the topic's weakest story goes when its stay ends.
 6. With `--overtake PERCENT`, from 0 to 65535, each section is then put in order. Going down it once, each *movable* story swaps with the best movable one below it, if that outscores it by more than PERCENT. A story is movable if it isn't the lead, pinned or breaking, and has finished its stay or has only come to its slot in this refresh. However often it swaps, it makes one move.
 
@@ -87,7 +87,7 @@ These hold for every page that the new side shows, all through any day, whatever
 **Breaking news**
 - In every minute, a breaking story that hasn't been withdrawn is on the page, unless each slot of its section has a pin or a story that broke at least as recently.
 - When it comes to a slot without a pin, only pins and other breaking news are above it in its section.
-- During its hour, it leaves its slot only for a pin or a withdrawal, to rise in the minute when it breaks, or because other breaking news replaces it.
+- During its hour, it leaves its slot only for a pin or a withdrawal, to rise in the minute when it breaks, to take the lead, or because other breaking news replaces it. To take the lead at any other time, it has to be a UK story that has finished its stay, and the lead can't be pinned, breaking or in its stay.
 - It's replaced only by a story that broke in a later minute, has no slot of its own to keep, and finds all of its section held by pins and breaking news. The story that goes is the oldest news there that isn't pinned, or the lower of two that broke in one minute.
 
 **With `--max-age`**

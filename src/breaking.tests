@@ -1,18 +1,28 @@
 // A plain model of where the new side puts breaking news, from NOTES.md's words. It works in
 // rounds, so a story that's replaced just needs a slot again. random_days.tests runs it.
 import ./layout { Slot }
-import ./record { Change, Record, section_name, slots_in }
+import ./record { Change, Record, section_name, slot_of, slots_in }
 
 type Held = Map<Slot, Text>
 
-// The page has just the pins and breaking news that the model gives it, in the same slots.
+// The page has just the pins and breaking news that the model gives it, in the same slots, except
+// that one may then have won a lead that the model left free. reasons.check_lead says which.
 pub fn check_slots(change: Change) {
   var shown = Held()
   for slot, (story, _) in change.shown {
     if change.record.is_forced(story) { shown[slot] = story }
   }
 
-  expect shown == modeled(change)
+  var expected = modeled(change)
+  if not expected.has(0)
+      and shown.get(0) is some(leader)
+      and slot_of(change.before, leader) is some(from)
+      and expected.get(from) == leader {
+    _ = expected.swap_remove(from)
+    expected[0] = leader
+  }
+
+  expect shown == expected
 }
 
 fn modeled(change: Change) -> Held {

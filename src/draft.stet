@@ -337,11 +337,20 @@ fn drop_stale(refresh: Refresh, edit next: Placement) {
 // Whether scores may decide who has this slot. A story that has only just been given it is at the
 // start of its stay.
 pub fn Draft.is_open(self, slot: Slot) -> Bool {
-  story = @placement.story_in(slot) else return true
-  occupant = @refresh.before.occupants.get(slot) else return false
-  occupant.story == story
+  @placement.story_in(slot) is none
+    or (@has_finished_stay(slot) and not @refresh.is_reserved(@placement, slot))
+}
+
+// Whether a slot has a story that may leave it for the lead. That includes breaking news, whose
+// slot isn't open to other stories.
+pub fn Draft.is_free_to_rise(self, slot: Slot) -> Bool {
+  @has_finished_stay(slot) and not @refresh.desk.pins.has(slot)
+}
+
+fn Draft.has_finished_stay(self, slot: Slot) -> Bool {
+  @refresh.before.occupants.get(slot) is some(occupant)
+    and @placement.story_in(slot) == occupant.story
     and @refresh.now >= occupant.since + @refresh.stay
-    and not @refresh.is_reserved(@placement, slot)
 }
 
 // Whether a story is off the page, and may come on to it for its score.
@@ -434,7 +443,7 @@ proof fn newcomer_with_room_keeps_limits(
 
 // Moves a UK story up to the lead for its score.
 pub fn Draft.promote(edit self, from: Slot) {
-  proved require from != lead and @is_open(from) and @is_open(lead)
+  proved require from != lead and @is_free_to_rise(from) and @is_open(lead)
   proved require @placement.story_in(from) is some(story)
     and @refresh.desk.stories.get(story)?.section == :uk
   claim identical(@refresh, old @refresh)
@@ -447,6 +456,9 @@ pub fn Draft.promote(edit self, from: Slot) {
   story: Text = @placement.story_in(from) else panic("the slot has a story")
   @placement.vacate(from, :rose_to_lead)
   win(edit @placement, lead, story)
+  if @refresh.desk.is_breaking(story, @refresh.now) {
+    @placement.set_arrival(lead, :led_as_breaking)
+  }
 }
 
 // Whether a slot has a story that may overtake or be overtaken. Readers haven't yet seen one that

@@ -51,7 +51,7 @@ test "a short day's whole report" { expect shadow("short") == 0 and Stdout.out =
 
 test "the invented day is replayed if no other is named" {
   expect shadow("") == 0
-  expect has_printed(["Moves 470 167", "Needless moves 329 7", "stays cut short 187 0"])
+  expect has_printed(["Moves 470 169", "Needless moves 329 7", "stays cut short 187 0"])
   expect has_printed(["new: fraud-trial uk-2 -> off withdrawn"])
 }
 

@@ -8,6 +8,7 @@ pub type Arrival =
   | breaking
   | filled_gap
   | outscored(rival: Text)
+  | led_as_breaking     // It was breaking, but it moved only because its score won the lead.
   | stayed              // It kept the slot that it had, unless a swap then moved it.
   | sorted              // Only the old module sorts the page.
   | sorted_as_breaking  // It was breaking, but it moved only because of the sorting.

@@ -61,7 +61,8 @@ pub fn place(
     }
   }
 
-  // Breaking news that no editor has touched loses its slot only to newer news in a full section.
+  // Breaking news that no editor has touched leaves its slot only to take the lead, or for newer
+  // news in a full section.
   claim rules.drops_no_news_needlessly(refresh, before.after(result, now))
 
   // When nothing is pinned, and any breaking news broke earlier and is on the page already, nothing
@@ -208,7 +209,7 @@ fn drop_if_in_wrong_section(edit next: Draft, slot: Slot) {
 fn could_lead(next: Draft, story: Str) -> Bool {
   if next.refresh.desk.story(story).section != :uk { return false }
   match next.placement.slot_of(story) {
-    some(slot) => next.is_open(slot)
+    some(slot) => next.is_free_to_rise(slot)
     none => next.is_waiting(story) and next.fits_topic_limit(story, lead)
   }
 }

@@ -366,6 +366,57 @@ fn Rig.move_of(self, story: Str) -> Text? {
   "{wording.route(move)}: {wording.reason(move, @scores)}"
 }
 
+// The story fire broke into uk-2 at minute 10, below a lead that scores 600 and is no longer
+// pinned.
+fn page_with_news_below_the_lead(score: Score) -> Rig {
+  var rig = full_page()
+  rig.tell("pin a uk-1")
+  rig.break_news(10, "fire", "uk weather")
+  _ = rig.at(10)
+  rig.tell("unpin a")
+  rig.scores["fire"] = score
+  rig
+}
+
+test "breaking news finishes its stay before it wins the lead" {
+  var rig = page_with_news_below_the_lead(900)
+  expect rig.at(39) == "a fire c d e b"
+  expect rig.at(40) == "fire a c d e b"
+  expect rig.move_of("fire") == "uk-2 -> uk-1: the best story free to lead; breaking news"
+  expect rig.departures.get(0) == :outscored_by("fire")
+}
+
+test "breaking news wins the lead only by more than the margin, and as the best story" {
+  var rig = page_with_news_below_the_lead(690)
+  expect rig.at(40) == "a fire c d e b"
+  rig.scores["fire"] = 691
+  rig.scores["c"] = 692
+  expect rig.at(41) == "c fire a d e b"
+}
+
+test "no score wins the lead for pinned breaking news, or from a pin or other breaking news" {
+  var rig = page_with_news_below_the_lead(9000)
+  rig.tell(each("pin fire uk-2", "pin a uk-1", "breaking a"))
+  expect rig.at(40) == "a fire c d e b"
+}
+
+test "breaking news doesn't win a lead that's in its stay" {
+  var rig = page_with_news_below_the_lead(9000)
+  rig.tell("withdraw a")
+  expect rig.at(20) == "b fire c d e f"
+  expect rig.at(49) == "b fire c d e f" and rig.at(50) == "fire b c d e f"
+}
+
+test "a nation's breaking news doesn't win the lead from a UK slot" {
+  var rig = full_page()
+  rig.break_news(1, "welsh", "wales weather")
+  rig.scores["welsh"] = 9000
+  rig.tell("pin welsh uk-6")
+  _ = rig.at(1)
+  rig.tell("unpin welsh")
+  expect rig.at(31) == "a b c d e welsh"
+}
+
 fn overtaking_page() -> Rig { Rig { ..full_page(), overtake: 25 } }
 
 test "a story overtakes only by more than the percentage, and both start new stays" {

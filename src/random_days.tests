@@ -122,11 +122,13 @@ fn check_page(record: Record, shown: Showing, max_age: Int?) {
   }
 }
 
-// A story keeps its slot for its stay, and while it's breaking unless newer news needs it.
+// A story keeps its slot for its stay, and while it's breaking unless it wins the lead or newer
+// news needs it. reasons.check_lead says whether it should have won.
 fn check_stays(change: Change) {
   Change { record, before, shown, .. } = change
   for slot, (story, _) in before {
     if story_in(shown, slot) == story { continue }
+    if story_in(shown, 0) == story and change.was_free_to_lead(slot) { continue }
     expect change.was_free(slot) or change.was_forced_out(slot)
     if record.is_breaking(story) and not record.has_pin_on(slot) {
       expect record.withdrawn.has(story)

@@ -38,7 +38,8 @@ pub fn check_both(change: Change) {
     story = move.story
     if move.came is some(came) {
       expect (came.reason is :pinned) == record.pinned_to.has(story)
-      expect (came.reason is :pinned | :breaking | :sorted_as_breaking) == record.is_forced(story)
+      expect (came.reason is :pinned | :breaking | :led_as_breaking | :sorted_as_breaking)
+        == record.is_forced(story)
       expect (came.reason is :breaking) == change.was_broken_into(came.slot)
     }
 
@@ -129,7 +130,7 @@ fn before_the_contest(change: Change) -> Showing {
   }
 
   for slot, showing in change.shown {
-    if change.record.is_forced(showing.0) { page[slot] = showing }
+    if change.record.has_pin_on(slot) or change.was_broken_into(slot) { page[slot] = showing }
   }
 
   page
@@ -146,7 +147,7 @@ fn check_lead(change: Change, opening: Showing) {
     }
 
     is_free = match slot_of(opening, story) {
-      some(slot) => change.was_free(slot)
+      some(slot) => story_in(change.before, slot) == story and change.was_free_to_lead(slot)
       none => others_on_topic(record, opening, story, 0) < 2
     }
 
@@ -169,6 +170,7 @@ fn check_lead(change: Change, opening: Showing) {
 fn is_true_arrival(change: Change, opening: Showing, story: Str, came: Came) -> Bool {
   match came.reason {
     :pinned | :breaking => true
+    :led_as_breaking => came.slot == 0 and change.record.is_breaking(story)
     :filled_gap => story_in(opening, came.slot) is none
       or story_in(opening, came.slot) == story_in(change.shown, 0)
     :outscored(rival) => story_in(opening, came.slot) == rival

@@ -176,6 +176,16 @@ pub fn Change.was_free(self, slot: Slot) -> Bool {
     and not @was_forced_out(slot)
 }
 
+// Whether a slot had a UK story that had finished its stay, and that neither an editor nor other
+// news moved. It may be breaking.
+pub fn Change.was_free_to_lead(self, slot: Slot) -> Bool {
+  @before.get(slot) is some((story, since))
+    and @record.section(story) == "uk"
+    and @record.now - since >= @policy.stay
+    and not @record.pinned_to.has(story)
+    and not @was_forced_out(slot)
+}
+
 // How many other stories in that section of a page have the story's topic, and are pinned, are
 // breaking or score as well as it does.
 pub fn Change.ahead_on_topic(self, page: Showing, story: Str, slot: Slot) -> Int {

@@ -300,14 +300,32 @@ pub spec fn keeps_max_age(refresh: Refresh, next: Placement) -> Bool {
   }
 }
 
-// A breaking story keeps its slot even after its stay, unless newer news has to replace it.
+// A breaking story keeps its slot even after its stay, unless it wins the lead, or newer news has
+// to replace it.
 pub spec fn holds_breaking_news(refresh: Refresh, next: Placement) -> Bool {
   every slot, occupant in refresh.before.occupants {
     not refresh.desk.is_breaking(occupant.story, refresh.now)
       or is_kept_or_called_away(refresh, next, occupant.story, slot)
+      or (next.story_in(lead) == occupant.story and may_win_lead(refresh, occupant))
       or (next.story_in(slot) is some(rival)
         and may_replace(refresh, next, rival, occupant.story, slot))
   }
+}
+
+// It's a UK story that has finished its stay, and the lead isn't held by a pin, by breaking news or
+// by a story in its stay.
+spec fn may_win_lead(refresh: Refresh, occupant: Occupant) -> Bool {
+  newsdesk = refresh.desk
+  newsdesk.stories.get(occupant.story)?.section == :uk
+    and refresh.now >= occupant.since + refresh.stay
+    and not newsdesk.pins.has(lead)
+    and match refresh.before.occupants.get(lead) {
+      some(was) => newsdesk.withdrawn.has(was.story)
+        or newsdesk.is_pinned(was.story)
+        or (refresh.now >= was.since + refresh.stay
+          and not newsdesk.is_breaking(was.story, refresh.now))
+      none => true
+    }
 }
 
 // The rival is newer than the story and has lost any slot that it had. Nor has it another choice.
@@ -451,8 +469,8 @@ pub spec fn keeps_no_news_waiting(shown: Page, newsdesk: Desk, minute: Minute) -
   }
 }
 
-// If a story that broke earlier leaves a slot during its hour, and not for a pin or a withdrawal,
-// newer news is there, and each slot of the section has a pin or news that's no older than it.
+// If a story that broke earlier leaves a slot during its hour, and not for a pin, a withdrawal or
+// the lead, newer news is there, and each slot of the section has a pin or news that's no older.
 pub spec fn drops_no_news_needlessly(refresh: Refresh, shown: Page) -> Bool {
   newsdesk = refresh.desk
   every slot, occupant in refresh.before.occupants {
@@ -461,7 +479,8 @@ pub spec fn drops_no_news_needlessly(refresh: Refresh, shown: Page) -> Bool {
         and shown.story_in(slot) != occupant.story
         and not newsdesk.withdrawn.has(occupant.story)
         and not newsdesk.is_pinned(occupant.story)
-        and not newsdesk.pins.has(slot) {
+        and not newsdesk.pins.has(slot)
+        and not (shown.story_in(lead) == occupant.story and may_win_lead(refresh, occupant)) {
       shown.story_in(slot) is some(rival)
         and is_newer(newsdesk, rival, occupant.story)
         and every other: Slot {
@@ -519,6 +538,9 @@ pub spec fn explains_arrivals(refresh: Refresh, next: Placement) -> Bool {
       :pinned => refresh.desk.pins.get(slot) == seat.story
       :breaking =>
         not refresh.desk.pins.has(slot) and refresh.desk.is_breaking(seat.story, refresh.now)
+      :led_as_breaking => slot == lead
+        and not refresh.desk.pins.has(slot)
+        and refresh.desk.is_breaking(seat.story, refresh.now)
       :filled_gap | :outscored(_) => not has_pin_or_breaking_news(refresh, next, slot)
       :stayed => refresh.before.story_in(slot) == seat.story
         or (refresh.has_overtaking

@@ -66,7 +66,7 @@ fn departure(move: Move, left: Left, scores: Map<Text, Score>) -> Text? {
 fn arrival(story: Str, came: Came, scores: Map<Text, Score>) -> Text? {
   match came.reason {
     :pinned => "pinned by an editor"
-    :breaking => "breaking news"
+    :breaking | :led_as_breaking => "breaking news"
     :filled_gap => "fills an empty slot, with a score of {score(story, scores)}"
     :outscored(rival) => "outscores {rival}, {score(story, scores)} to {score(rival, scores)}"
     :sorted => "re-sorted, with a score of {score(story, scores)}"

@@ -25,6 +25,8 @@ test "each move is explained" {
   expect said(:rose_as_breaking, :breaking) == "uk-3 -> wales-1: breaking news"
   expect said(:rose_to_lead, :outscored("c"))
     .ends_with(": the best story free to lead; outscores c, 200 to 100")
+  expect said(:rose_to_lead, :led_as_breaking)
+    .ends_with(": the best story free to lead; breaking news")
   expect said(:outscored_by("b"), :outscored("c"))
     == "uk-3 -> wales-1: outscored by b, 300 to 200; outscores c, 200 to 100"
   expect said(:pin_ended, :filled_gap)
