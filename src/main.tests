@@ -210,6 +210,9 @@ test "the whole report of a day on which the best story should take the lead" {
     ("gap", "--edition england"),
     ("past-other-news", "--edition ni"),
     ("bounce", "--edition scotland"),
+    ("full-topic", "--edition england"),
+    ("weaker-in-its-stay", "--edition wales"),
+    ("within-margin", "--story resigns --margin 50"),
   )
   files = Map.of_pairs(lead_days)
   Fs.files["day"] = copy try files.get("{name}.txt")

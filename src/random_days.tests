@@ -316,6 +316,10 @@ test "every page keeps the rules with a maximum age" (seed: u64, stay: u8, age: 
   })
 }
 
+test "a random day keeps the rules when the best story for an empty lead has a full topic" {
+  check_day(random_day(4), Policy { stay: 19, margin: 0, overtake: 0 })
+}
+
 const invented_day: Str = embed "../days/storm-day.txt"
 
 test "every page of the invented day keeps the rules" {
