@@ -97,6 +97,35 @@ pub fn breaking_night(seed: u64) -> Text {
   text
 }
 
+// A night on which the lead is often free, and the stories that want it mostly have full topics.
+// There are only three topics, and it's quiet enough for stays to end.
+fn contested_night(seed: u64) -> Text {
+  var rng = random.new(seed), text = "", minute = 20 * 60, count = 0, pinned = List<Int>()
+  while minute < 24 * 60 {
+    story = max(count - 1 - rng.below(8), 0)
+    line = match if count < 4 { 0 } else { rng.below(16) } {
+      0..=5 => {
+        count += 1
+        topic = ["sport", "world", "crime"][rng.below(3)]
+        "publish s{count - 1} uk {topic} {rng.between(1, 5)} Words"
+      }
+      6..=7 => "readers s{story} {rng.below(1 << rng.below(24))}"
+      8..=9 => "breaking s{story}"
+      10 => {
+        pinned.push(story)
+        "pin s{story} uk-{max(rng.between(-2, 6), 1)}"
+      }
+      11..=13 => "unpin s{pinned.pop() else story}"
+      else => "withdraw s{story}"
+    }
+
+    text.add("{events.clock(minute)} {line}\n")
+    if rng.below(2) == 0 { minute += rng.below(25) }
+  }
+
+  text
+}
+
 // The rules that both sides keep. The old side has no maximum age.
 fn check_page(record: Record, shown: Showing, max_age: Int?) {
   for slot, (story, _) in shown {
@@ -294,6 +323,20 @@ test "every page of a random day keeps the rules" (seed: u64, stay: u8, margin: 
 test "every page of a night of breaking news keeps the rules" (seed: u64, stay: u8, margin: u8) {
   set_time_limit(120s)
   check_day(breaking_night(seed), Policy { stay: 1 + Int(stay) % 45, margin: margin % 40 })
+}
+
+test "every page of a night with a contested lead keeps the rules" (
+  seed: u64,
+  stay: u8,
+  margin: u8,
+  percent: u8?,
+) {
+  set_time_limit(120s)
+  check_day(contested_night(seed), Policy {
+    stay: 1 + Int(stay) % 45,
+    margin: margin % 60,
+    overtake: percent.map(drawn => u16(drawn % 60)),
+  })
 }
 
 test "every page keeps the rules with overtaking" (seed: u64, stay: u8, margin: u8, percent: u8) {
