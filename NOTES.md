@@ -16,6 +16,8 @@
 10. Overtaking never cuts a stay short, never moves the lead, a pinned story or breaking news, and never changes which stories that refresh shows on any edition.
 11. A stale story never comes to a slot. With `--max-age`, a story is stale once MINUTES or more have passed since it was published, except while it's pinned or breaking. Neither of those resets its age.
 12. Age never takes a pinned story or breaking news off the page, or keeps one off it.
+13. No story is made the lead for its score above a UK story that outscores it, unless that one is pinned or is in a stay that began earlier.
+14. Choosing the lead never cuts a stay short or puts a topic over its limit.
 
 ## Other rules
 - The rules above are for the new placement. The old module has no minimum stay, and the report counts each stay that it cuts short. It does keep the first two rules, and the replay stops if it ever doesn't.
@@ -33,6 +35,7 @@
 - That applies at every refresh. So a breaking story that loses its slot to a pin can replace an older one, and a waiting one replaces an older one as soon as that's unpinned. A story that keeps its slot rises over other breaking news only by winning the lead.
 - A replaced story is breaking until its hour ends, and is placed afresh by the same rules, so it comes back at once if a slot is freed. A nation's story that's replaced in a UK slot goes to its nation's slots as breaking news in the same refresh.
 - Breaking news that wins the lead by its score has the reason "the best story free to lead; breaking news". Neither its move nor the old lead's is forced, so either may be needless. It starts a new stay, but not a new hour.
+- A story that leaves so that one of its topic can lead has the reason "outscored by resigns, 500 to 174", and its slot is filled like any empty one. If either of two could leave, the weaker does, or the lower of two with the same score. A story that was free to lead but didn't win competes like any other.
 - Another `breaking` for a story starts its hour again and makes it the newest, and it may rise again in that minute.
 - A displaced story that isn't stale competes at once for any slot that's open, and starts a new stay there.
 - Stale stories leave once pins and breaking news have taken their slots, and before anything else is decided. The reason is "too old, at 67 min", with the story's age at that refresh, even if its topic is over the limit or its pin to a UK slot has ended. One whose slot a pin or breaking news has taken is displaced as usual.

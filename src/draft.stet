@@ -395,7 +395,7 @@ pub fn Draft.fits_topic_limit(self, story: Str, slot: Slot) -> Bool {
 }
 
 pub fn Draft.release(edit self, slot: Slot, reason: Departure) {
-  proved require @is_open(slot) and reason is :over_topic_limit | :pin_ended
+  proved require @is_open(slot) and reason is :over_topic_limit | :pin_ended | :outscored_by(_)
 
   @placement.vacate(slot, reason)
 }

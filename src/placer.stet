@@ -206,11 +206,22 @@ fn drop_if_in_wrong_section(edit next: Draft, slot: Slot) {
   }
 }
 
-fn could_lead(next: Draft, story: Str) -> Bool {
+// The slot that a waiting story's topic would give up for it to lead. There's one only if the topic
+// is just at its limit below the lead, and the story beats one that scores may displace.
+fn slot_to_give_up(next: Draft, contest: Contest, story: Str) -> Slot? {
+  taken = next.topic_slots(story, lead)
+  if taken.size != section_of(lead).topic_limit { return none }
+  taken
+    .filter(slot => next.is_open(slot) and contest.beats(story, next.placement.story_in(slot)))
+    .min_by(slot => contest.cost(next.placement, slot))
+}
+
+fn could_lead(next: Draft, contest: Contest, story: Str) -> Bool {
   if next.refresh.desk.story(story).section != :uk { return false }
   match next.placement.slot_of(story) {
     some(slot) => next.is_free_to_rise(slot)
-    none => next.is_waiting(story) and next.fits_topic_limit(story, lead)
+    none => next.is_waiting(story)
+      and (next.fits_topic_limit(story, lead) or slot_to_give_up(next, contest, story) is not none)
   }
 }
 
@@ -221,11 +232,17 @@ fn choose_lead(edit next: Draft, contest: Contest, ranked: [Text]) {
   claim every slot: Slot { is_at_home_if_open(next, slot) }
 
   if not next.is_open(lead) { return }
-  best = ranked.first_where(story => could_lead(next, story)) else return
+  best = ranked.first_where(story => could_lead(next, contest, story)) else return
   if not contest.beats(best, next.placement.story_in(lead)) { return }
   match next.placement.slot_of(best) {
     some(slot) => next.promote(slot)
-    none => next.award(lead, best)
+    none => {
+      if slot_to_give_up(next, contest, best) is some(slot) {
+        next.release(slot, :outscored_by(best))
+      }
+
+      next.award(lead, best)
+    }
   }
 }
 

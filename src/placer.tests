@@ -417,6 +417,67 @@ test "a nation's breaking news doesn't win the lead from a UK slot" {
   expect rig.at(31) == "a b c d e welsh"
 }
 
+// The lead a scores 600, and politics has uk-2 and uk-3. The story resigns is waiting, at
+// minute 30.
+fn page_with_a_full_topic(score: Score) -> Rig {
+  var rig = Rig {}
+  rig.publish("a", "uk world", 600)
+  rig.publish("bill", "uk politics", 200)
+  rig.publish("poll", "uk politics", 100)
+  _ = rig.at(0)
+  rig.now = 30
+  rig.publish("resigns", "uk politics", score)
+  rig
+}
+
+test "a full topic gives up its weaker story for a new lead, or the lower of two that tie" {
+  (bill, expected, loser, move) = each(
+    (u32(200), "resigns bill a - - -", "poll", "uk-3 -> off: outscored by resigns, 900 to 100"),
+    (u32(100), "resigns bill a - - -", "poll", "uk-3 -> off: outscored by resigns, 900 to 100"),
+    (u32(99), "resigns a poll - - -", "bill", "uk-2 -> off: outscored by resigns, 900 to 99"),
+  )
+  var rig = page_with_a_full_topic(900)
+  rig.scores["bill"] = bill
+  expect rig.at(30) == expected and rig.move_of(loser) == move
+  expect rig.move_of("resigns") == "off -> uk-1: outscores a, 900 to 600"
+}
+
+test "a full topic gives up no pinned or breaking story for a new lead" {
+  var rig = page_with_a_full_topic(900)
+  rig.now = 29
+  rig.tell("pin poll uk-3")
+  if each(false, true) {
+    rig.tell("breaking poll")
+    _ = rig.at(29)
+    rig.tell("unpin poll")
+  }
+
+  expect rig.at(30) == "resigns a poll - - -"
+}
+
+test "a story with a full topic that doesn't win the lead competes like any other" {
+  var rig = page_with_a_full_topic(690)
+  expect rig.at(30) == "a bill resigns - - -"
+}
+
+test "a story has to beat one of its full topic by more than the margin to lead" {
+  (score, expected) = each((u32(115), "poll bill - - - -"), (u32(116), "resigns bill - - - -"))
+  var rig = page_with_a_full_topic(score)
+  rig.scores["bill"] = 1
+  rig.tell("pin bill uk-2")
+  rig.tell("withdraw a")
+  expect rig.at(30) == expected
+}
+
+test "a topic that has three slots below the lead gives up none for it" {
+  var rig = page_with_a_full_topic(900)
+  rig.publish("vote", "uk politics", 1)
+  rig.tell("pin vote uk-4")
+  _ = rig.at(29)
+  rig.tell("unpin vote")
+  expect rig.at(30) == "a bill poll vote - -"
+}
+
 fn overtaking_page() -> Rig { Rig { ..full_page(), overtake: 25 } }
 
 test "a story overtakes only by more than the percentage, and both start new stays" {

@@ -112,10 +112,23 @@ fn is_crowded_out(change: Change, page: Showing, story: Str) -> Bool {
 pub fn check_new(change: Change) {
   check_both(change)
   opening = before_the_contest(change)
-  check_lead(change, opening)
+  given_up = check_lead(change, opening)
   for move in change.outcome.moves {
-    if move.came is some(came) { expect is_true_arrival(change, opening, move.story, came) }
-    if move.left is some(left) { expect is_true_departure(change, opening, move, left) }
+    if move.came is some(came) {
+      expect if came.slot == given_up {
+        came.reason is :filled_gap
+      } else {
+        is_true_arrival(change, opening, move.story, came)
+      }
+    }
+
+    if move.left is some(left) {
+      expect if left.slot == given_up {
+        left.reason is :outscored_by(rival) and story_in(change.shown, 0) == rival
+      } else {
+        is_true_departure(change, opening, move, left)
+      }
+    }
   }
 }
 
@@ -137,8 +150,9 @@ fn before_the_contest(change: Change) -> Showing {
 }
 
 // The best story that's free to lead has the lead just if the lead was open and it won by the
-// margin. Of two that tie, the one published first is the best.
-fn check_lead(change: Change, opening: Showing) {
+// margin. Of two that tie, the one published first is the best. Returns the slot that its topic
+// gave up for it, if there's one.
+fn check_lead(change: Change, opening: Showing) -> Slot? {
   record = change.record
   var best: Text? = none
   for story, _ in record.stories {
@@ -149,6 +163,7 @@ fn check_lead(change: Change, opening: Showing) {
     is_free = match slot_of(opening, story) {
       some(slot) => story_in(change.before, slot) == story and change.was_free_to_lead(slot)
       none => others_on_topic(record, opening, story, 0) < 2
+        or outscored_on_topic(change, opening, story) is not none
     }
 
     if is_free and not (best is some(rival) and change.score(rival) >= change.score(story)) {
@@ -165,6 +180,30 @@ fn check_lead(change: Change, opening: Showing) {
   } else {
     story_in(change.shown, 0) == holder
   }
+
+  winner = try best
+  if not has_won or slot_of(opening, winner) is not none { return none }
+  given_up = try outscored_on_topic(change, opening, winner)
+  expect story_in(change.shown, given_up) != story_in(opening, given_up)
+  given_up
+}
+
+// If a story's topic has exactly two UK slots below the lead, the one whose story it outscores by
+// the margin, and isn't pinned, breaking or in its stay. Of two, it's the weaker or else the lower.
+fn outscored_on_topic(change: Change, opening: Showing, story: Str) -> Slot? {
+  if others_on_topic(change.record, opening, story, 0) != 2 { return none }
+  var weakest: (Slot, Int)? = none
+  for slot in slots_in("uk")[1..] {
+    rival = story_in(opening, slot) else continue
+    if change.record.topic(rival) == change.record.topic(story)
+        and change.was_free(slot)
+        and change.beats(story, rival)
+        and not (weakest is some((_, score)) and score < change.score(rival)) {
+      weakest = (slot, change.score(rival))
+    }
+  }
+
+  (try weakest).0
 }
 
 fn is_true_arrival(change: Change, opening: Showing, story: Str, came: Came) -> Bool {
