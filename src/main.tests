@@ -205,6 +205,22 @@ test "the whole report of a day on which newer breaking news replaces older" {
   expect shadow("day {options}") == 0 and Stdout.out == try files.get("{name}.out")
 }
 
+test "the old side blames breaking news, and not a score, when that has all of a section" {
+  files = Map.of_pairs(breaking_days)
+  Fs.files["day"] = copy try files.get("no-score-enough.txt")
+  expect shadow("day --edition wales") == 0 and Stdout.out == try files.get("no-score-enough.out")
+}
+
+test "the old side blames a topic, and not a score, when a pin or breaking news has filled it" {
+  event = each("pin darts wales-1", "breaking darts")
+  Fs.files["day"] = concat([
+    "23:00 publish steel wales business 5 S\n23:00 publish rugby wales sport 3 R\n",
+    "23:50 publish darts wales sport 1 D\n23:50 {event}\n",
+  ])
+  expect shadow("day") == 0
+  expect has_printed(["old: rugby wales-2 -> off its topic is over the limit"])
+}
+
 test "the whole report of a day on which the best story should take the lead" {
   (name, options) = each(
     ("gap", "--edition england"),
