@@ -73,7 +73,8 @@ pub fn check_old(change: Change) {
 
     left = move.left else continue
     expect match left.reason {
-      :sorted => move.came is not none or is_outscored_everywhere(change, move.story)
+      :sorted => move.came is not none
+        or (is_outscored_everywhere(change, move.story) and would_some_score_do(change, move.story))
       :over_topic_limit => move.came is none and is_crowded_out(change, change.shown, move.story)
       :rose_to_lead | :outscored_by(_) | :too_old(_) | :swapped => false
       else => true
@@ -102,6 +103,20 @@ fn is_outscored_everywhere(change: Change, story: Str) -> Bool {
     slot => story_in(change.shown, slot) is some(holder)
       and (change.record.is_forced(holder) or change.score(holder) >= change.score(story))
   )
+}
+
+// Whether the old module would have shown a story if its score had been the best of all. It fills
+// the slots that have no pin with the latest breaking news, and then within the topic limit.
+fn would_some_score_do(change: Change, story: Str) -> Bool {
+  record = change.record
+  slots = slots_in(record.section(story))
+  ahead = slots.filter_map(slot => story_in(change.shown, slot)).filter(
+    holder => record.pinned_to.has(holder)
+      or (record.is_breaking(holder)
+        and not (record.is_breaking(story) and record.break_time(story) >= record.break_time(holder)))
+  )
+  on_topic = ahead.count(holder => record.topic(holder) == record.topic(story))
+  ahead.size < slots.size and (record.is_breaking(story) or on_topic < topic_limit(slots[0]))
 }
 
 fn is_crowded_out(change: Change, page: Showing, story: Str) -> Bool {
