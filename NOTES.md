@@ -1,6 +1,7 @@
 # Notes
 
 ## Open questions
+- **What should the old side say when a story's topic, and not its score, put it off the page?** The ticket for rule 15 gives new words only for a section that's all pins and breaking news, and says that the other reasons don't change. But no score is enough, either, when pins and breaking news use up the story's topic limit, as for m4-queues at 10:38 on the invented day. Rule 15 wins, so that move says "its topic is over the limit". It isn't forced, and no total depends on the choice.
 - **Should `--max-age` cut a minimum stay short?** Its ticket says that each stale story leaves at the refresh. But SPEC.md and rule 3 let only an editor or breaking news displace a story during its stay, and the ticket doesn't mention that. So the stay wins, and a stale story leaves at the first refresh after its stay ends. With `--max-age 60`, a story that's published at 22:00 and gets a slot at 22:50 leaves at 23:20, not 23:00. The same goes for an old story that's unpinned, or stops being breaking news, during its stay. If age should win, SPEC.md and rule 3 need that exception.
 
 ## Rules that must always hold
@@ -18,6 +19,7 @@
 12. Age never takes a pinned story or breaking news off the page, or keeps one off it.
 13. No story is made the lead for its score above a UK story that outscores it, unless that one is pinned or is in a stay that began earlier.
 14. Choosing the lead never cuts a stay short or puts a topic over its limit.
+15. The report never says that a score isn't enough when no score would have been.
 
 ## Other rules
 - The rules above are for the new placement. The old module has no minimum stay, and the report counts each stay that it cuts short. It does keep the first two rules, and the replay stops if it ever doesn't.
@@ -49,7 +51,8 @@
 - The report has an entry for each refresh with a move or an event other than `readers`. Pages that differ are printed side by side whenever either has changed, with the slots of the editions that differ.
 - `--edition` limits the moves, pages and totals to that edition's slots. The desk's events are all still shown.
 - A move counts for an edition if either of its slots is on that edition, and is judged as a whole.
-- A move is forced if the story is withdrawn or pinned, rises in the minute when it breaks, or loses its slot to a pin or to breaking news that needed a slot. That holds wherever swaps then take it. Ending a pin forces nothing, and nor does a swap or a story's age. A return isn't a bounce if the leaving was forced, or if the story is pinned or is breaking news that needed a slot.
+- On the old side, a story is shut out if each slot of its section has a pin, or breaking news that broke later than it last did, if it ever did. In place of "isn't enough", its reason is then "displaced by breaking news, flood". That names the highest story in the section that moves as "breaking news" in that refresh, or else the one that took its slot.
+- A move is forced if the story is withdrawn, pinned or shut out of its section, rises in the minute when it breaks, or loses its slot to a pin or to breaking news that needed a slot. That holds wherever swaps then take it. Ending a pin forces nothing, and nor does a swap or a story's age. A return isn't a bounce if the leaving was forced, or if the story is pinned or is breaking news that needed a slot.
 - Breaking news needs a slot if it has just broken, if it had none in its section, or if it lost its own to a pin or to other such news. The old module also moves it up into a gap, and orders the stories that broke in one minute by score. Those moves are "re-sorted while it's breaking", and are judged like any other.
 - A needless move is counted as the first that fits of a stay cut short, a bounce and a shuffle.
 - The average age is over each minute of each filled slot, with a UK slot counted once, and is rounded down. A pair of differing pages is counted once, however long it lasts.

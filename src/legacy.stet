@@ -57,8 +57,8 @@ pub fn Legacy.place(self, before: Page, desk: Desk, now: Minute) -> Placement {
 
   for slot, occupant in before.occupants {
     if placement.story_in(slot) == occupant.story { continue }
-    reason = departure(occupant.story, slot, placement, filled.crowded_out, desk)
-    placement.departures[slot] = reason
+    placement.departures[slot] =
+      departure(occupant.story, slot, before, placement, filled.crowded_out, desk, now)
   }
 
   placement
@@ -124,9 +124,11 @@ fn needed_a_slot(slot: Slot, before: Page, next: Placement, desk: Desk, now: Min
 fn departure(
   story: Str,
   slot: Slot,
+  before: Page,
   next: Placement,
   crowded_out: [Text],
   desk: Desk,
+  now: Minute,
 ) -> Departure {
   if desk.withdrawn.has(story) { return :withdrawn }
   if desk.is_pinned(story) { return :pinned_elsewhere }
@@ -138,5 +140,47 @@ fn departure(
 
   if successor is some(seat) and seat.arrival is :breaking { return :lost_to_breaking(seat.story) }
   if section_of(slot) != desk.story(story).section { return :pin_ended }
-  if crowded_out.has(story) { :over_topic_limit } else { :sorted }
+  if is_shut_out(story, next, desk, now) {
+    return :lost_to_breaking(news_to_blame(slot, before, next))
+  }
+
+  if crowded_out.has(story) or has_topic_taken(story, next, desk, now) {
+    :over_topic_limit
+  } else {
+    :sorted
+  }
+}
+
+// Whether each slot of a story's section has a pin, or breaking news that broke after it last did.
+fn is_shut_out(story: Str, next: Placement, desk: Desk, now: Minute) -> Bool {
+  desk.story(story).section.slots().all(slot => {
+    if desk.pins.has(slot) { return true }
+    holder = next.story_in(slot) else return false
+    broke_at = desk.broke_at.get(holder) else return false
+    desk.is_breaking(holder, now) and not (desk.broke_at.get(story) is some(at) and at >= broke_at)
+  })
+}
+
+// The highest story of a slot's section that has moved as breaking news, or else the one in the
+// slot.
+fn news_to_blame(slot: Slot, before: Page, next: Placement) -> Text {
+  moved_to = section_of(slot)
+    .slots()
+    .first_where(
+      other => next.seats.get(other)?.arrival == :breaking
+        and next.story_in(other) != before.story_in(other)
+    )
+  next.story_in(moved_to else slot) else panic("the slot has breaking news")
+}
+
+// Whether pins and breaking news use up the limit of a story's topic. The old module lists such a
+// story as crowded out only if it comes to it before the section is full.
+fn has_topic_taken(story: Str, next: Placement, desk: Desk, now: Minute) -> Bool {
+  details = desk.story(story)
+  taken = details.section.slots().count(
+    slot => next.seats.get(slot) is some(seat)
+      and seat.arrival is not :sorted
+      and desk.story(seat.story).topic == details.topic
+  )
+  taken >= details.section.topic_limit and not desk.is_breaking(story, now)
 }

@@ -211,6 +211,38 @@ test "the old side blames breaking news, and not a score, when that has all of a
   expect shadow("day --edition wales") == 0 and Stdout.out == try files.get("no-score-enough.out")
 }
 
+test "the old side names the highest story that moves as breaking news" {
+  var text = "23:00 publish talks uk world 5 T\n23:00 pin talks uk-1\n"
+  text += "23:00 publish vote uk politics 5 V\n23:00 pin vote uk-2\n"
+  for n in 1..=6 {
+    text += "23:0{n} publish n{n} uk crime 1 N\n23:0{n} breaking n{n}\n"
+  }
+
+  Fs.files["day"] = concat([text, "23:10 unpin talks\n23:10 unpin vote\n"])
+  expect shadow("day") == 0
+  expect has_printed([
+    "old: n2 off -> uk-5 breaking news",
+    "old: n1 off -> uk-6 breaking news",
+    "old: talks uk-1 -> off displaced by breaking news, n2",
+    "old: vote uk-2 -> off displaced by breaking news, n2",
+  ])
+}
+
+test "the old side names the story that took the slot, if none moves as breaking news" {
+  var text = "23:00 publish talks ni world 5 T\n23:00 pin talks ni-2\n"
+  for story in ["x", "y", "z"] {
+    text += "23:00 publish {story} ni crime 3 N\n23:00 breaking {story}\n"
+  }
+
+  Fs.files["day"] =
+    concat([text, "23:05 readers y 9000\n23:05 readers z 5000\n23:05 unpin talks\n"])
+  expect shadow("day") == 0
+  expect has_printed(["old: talks ni-2 -> off displaced by breaking news, z"])
+
+  // A better score would have kept x, which broke in the same minute as the others.
+  expect printed().any(line => line.starts_with("old: x ni-1 -> off re-sorted, and its score"))
+}
+
 test "the old side blames a topic, and not a score, when a pin or breaking news has filled it" {
   event = each("pin darts wales-1", "breaking darts")
   Fs.files["day"] = concat([

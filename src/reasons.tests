@@ -51,9 +51,13 @@ pub fn check_both(change: Change) {
       :withdrawn => move.came is none
       :pinned_elsewhere => record.pinned_to.get(story) is some(to) and move.came?.slot == to
       :lost_to_pin(rival) => successor == rival and record.pinned_to.get(rival) == left.slot
-      :lost_to_breaking(rival) => successor == rival
-        and change.was_broken_into(left.slot)
-        and change.was_forced_out(left.slot)
+      :lost_to_breaking(rival) => change.was_forced_out(left.slot)
+        and if change.was_broken_into(left.slot) {
+          successor == rival
+        } else {
+          change.was_shut_out(left.slot)
+            and (highest_news(change, left.slot) else successor) == rival
+        }
       :rose_as_breaking => move.came?.reason == :breaking and change.rose_as_it_broke(left.slot)
       :too_old(_) => move.came is none and change.was_free(left.slot)
       :pin_ended =>
@@ -62,6 +66,12 @@ pub fn check_both(change: Change) {
         not change.was_forced_out(left.slot) and section_name(left.slot) == record.section(story)
     }
   }
+}
+
+// The highest story in a slot's section that has moved as breaking news.
+fn highest_news(change: Change, slot: Slot) -> Str? {
+  highest = try slots_in(section_name(slot)).first_where(other => change.was_broken_into(other))
+  story_in(change.shown, highest)
 }
 
 pub fn check_old(change: Change) {
@@ -110,11 +120,14 @@ fn is_outscored_everywhere(change: Change, story: Str) -> Bool {
 fn would_some_score_do(change: Change, story: Str) -> Bool {
   record = change.record
   slots = slots_in(record.section(story))
-  ahead = slots.filter_map(slot => story_in(change.shown, slot)).filter(
-    holder => record.pinned_to.has(holder)
-      or (record.is_breaking(holder)
-        and not (record.is_breaking(story) and record.break_time(story) >= record.break_time(holder)))
-  )
+  ahead = slots
+    .filter_map(slot => story_in(change.shown, slot))
+    .filter(
+      holder => record.pinned_to.has(holder)
+        or (record.is_breaking(holder)
+          and not (record.is_breaking(story)
+            and record.break_time(story) >= record.break_time(holder)))
+    )
   on_topic = ahead.count(holder => record.topic(holder) == record.topic(story))
   ahead.size < slots.size and (record.is_breaking(story) or on_topic < topic_limit(slots[0]))
 }
@@ -251,6 +264,7 @@ fn is_true_departure(change: Change, opening: Showing, move: Move, left: Left) -
     :rose_to_lead => move.came?.slot == 0  // check_lead says that it was the best.
     :outscored_by(rival) =>
       story_in(change.shown, left.slot) == rival and change.beats(rival, move.story)
+    :lost_to_breaking(_) => change.was_broken_into(left.slot)
     :over_topic_limit => is_crowded_out(change, opening, move.story)
     :too_old(age) => change.is_stale(move.story) and age == change.record.age(move.story)
     :swapped | :sorted => false

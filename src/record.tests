@@ -136,7 +136,21 @@ pub fn Change.was_forced_out(self, slot: Slot) -> Bool {
     and (@record.withdrawn.has(story)
       or @record.pinned_to.has(story)
       or @record.has_pin_on(slot)
+      or @was_shut_out(slot)
       or if has_risen { @rose_as_it_broke(slot) } else { @was_broken_into(slot) })
+}
+
+// Whether a slot's story was in its own section, each slot of which now has a pin, or breaking news
+// that broke later than the story last did, if it ever did.
+pub fn Change.was_shut_out(self, slot: Slot) -> Bool {
+  story = story_in(@before, slot) else return false
+  section_name(slot) == @record.section(story)
+    and slots_in(section_name(slot)).all(
+      other => @record.has_pin_on(other)
+        or (story_in(@shown, other) is some(holder)
+          and @record.is_breaking(holder)
+          and @record.break_time(holder) > (@record.broke_at.get(story) else -1))
+    )
 }
 
 // Whether a story came to this slot as breaking news that needed one, as NOTES.md defines that.
