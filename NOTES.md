@@ -2,7 +2,6 @@
 
 ## Open questions
 - **What should the old side say when a story's topic, and not its score, put it off the page?** The ticket for rule 15 gives new words only for a section that's all pins and breaking news, and says that the other reasons don't change. But no score is enough, either, when pins and breaking news use up the story's topic limit, as for m4-queues at 10:38 on the invented day. Rule 15 wins, so that move says "its topic is over the limit". It isn't forced, and no total depends on the choice.
-- **Should `--max-age` cut a minimum stay short?** Its ticket says that each stale story leaves at the refresh. But SPEC.md and rule 3 let only an editor or breaking news displace a story during its stay, and the ticket doesn't mention that. So the stay wins, and a stale story leaves at the first refresh after its stay ends. With `--max-age 60`, a story that's published at 22:00 and gets a slot at 22:50 leaves at 23:20, not 23:00. The same goes for an old story that's unpinned, or stops being breaking news, during its stay. If age should win, SPEC.md and rule 3 need that exception.
 
 ## Rules that must always hold
 1. A story appears at most once on any edition of the page.
@@ -20,6 +19,7 @@
 13. No story is made the lead for its score above a UK story that outscores it, unless that one is pinned or is in a stay that began earlier.
 14. Choosing the lead never cuts a stay short or puts a topic over its limit.
 15. The report never says that a score isn't enough when no score would have been.
+16. `--max-age` never cuts a stay short. A stale story leaves at the first refresh after its stay ends, even one that was unpinned, or stopped being breaking news, during that stay.
 
 ## Other rules
 - The rules above are for the new placement. The old module has no minimum stay, and the report counts each stay that it cuts short. It does keep the first two rules, and the replay stops if it ever doesn't.

@@ -51,8 +51,10 @@ The old module, legacy/homepage.py, scores a story by its priority, its age, its
 2. Breaking news takes the highest slot of its section that has no pin or other breaking news. If there's none, a story that has no slot replaces the oldest unpinned breaking story there, so long as that broke in an earlier minute. It's breaking for an hour, and meanwhile scores can move it only to the lead, by step 4.
 3. Every other story keeps its slot for a minimum stay of 30 minutes (`--stay`).
 4. After its stay, a story can be replaced by one that outscores it by more than 15% (`--margin`). The best UK story that's *free to lead* takes the lead in that way, or if it's empty, but a lead that's pinned, breaking or in its stay can't be won. A story on the page is free to lead if it isn't pinned and has finished its stay, even if it's breaking. A waiting one is free to lead if it fits the topic limit. So is one whose topic has exactly two slots below the lead, if it outscores one of those stories by more than the margin, and that one isn't pinned, breaking or in its stay. That story leaves if the newcomer wins the lead. Any other newcomer takes a gap or the weakest story's slot, and nothing is reordered unless you ask for step 6.
-5. A topic may have two UK slots, and one of each nation's. Pins and breaking news can go over that, and then the topic's weakest story goes when its stay ends.
+5. A topic may have two UK slots, and one of each nation's. Pins and breaking news can go over that. The topic then loses its weakest story that isn't pinned or breaking, even if that's the lead, once that story's stay ends.
 6. With `--overtake PERCENT`, from 0 to 65535, each section is then put in order. Going down it once, each *movable* story swaps with the best movable one below it, if that outscores it by more than PERCENT. A story is movable if it isn't the lead, pinned or breaking, and has finished its stay or has only come to its slot in this refresh. However often it swaps, it makes one move.
+
+Unpinning doesn't undo a pin at once. An unpinned story keeps its slot for the rest of its stay or its breaking hour, like any other, so it takes another pin to move it sooner.
 
 With `--max-age MINUTES`, from 1 to 1440, a story is **stale** once that long has passed since it was published, except while it's pinned or breaking. Straight after step 2, each stale story whose stay is over leaves the page, as "too old, at 67 min". One that's in its stay finishes it first, since only an editor or breaking news may cut a stay short. Stale stories are passed over for every slot, so a slot may go to a weaker story or be left empty. A pin or breaking news still brings an old story back. The option adds no refreshes, and doesn't affect the old side.
 

@@ -304,6 +304,7 @@ test "the whole report of a day on which stories go stale" {
     ("breaks-late", "day --story vote --max-age 45"),
     ("lead", "day --edition scotland --max-age 80 --overtake 25"),
     ("after-a-pin", "day --edition scotland --max-age 60"),
+    ("finishes-its-stay", "day --story talks --max-age 60"),
     ("invented", "--summary --max-age 480"),
   )
   files = Map.of_pairs(stale_days)
