@@ -396,6 +396,11 @@ pub fn Draft.fits_topic_limit(self, story: Str, slot: Slot) -> Bool {
 
 pub fn Draft.release(edit self, slot: Slot, reason: Departure) {
   proved require @is_open(slot) and reason is :over_topic_limit | :pin_ended | :outscored_by(_)
+  claim identical(@refresh, old @refresh)
+  claim every other: Slot {
+    @placement.story_in(other)
+      == if other == slot { none } else { (old @placement).story_in(other) }
+  }
 
   @placement.vacate(slot, reason)
 }
@@ -447,18 +452,18 @@ pub fn Draft.promote(edit self, from: Slot) {
   proved require @placement.story_in(from) is some(story)
     and @refresh.desk.stories.get(story)?.section == :uk
   claim identical(@refresh, old @refresh)
-  claim @placement.story_in(lead) == (old @placement).story_in(from)
-    and @placement.story_in(from) is none
-  claim every other: Slot {
-    other == lead or other == from or @placement.story_in(other) == (old @placement).story_in(other)
-  }
+  claim rules.has_risen_to_lead(old @placement, @placement, from)
 
+  spec earlier = @placement
   story: Text = @placement.story_in(from) else panic("the slot has a story")
   @placement.vacate(from, :rose_to_lead)
   win(edit @placement, lead, story)
   if @refresh.desk.is_breaking(story, @refresh.now) {
     @placement.set_arrival(lead, :led_as_breaking)
   }
+
+  proof rules.rise_keeps_limits(@refresh, earlier, @placement, from)
+  proof rules.rise_holds_breaking_news(@refresh, earlier, @placement, from)
 }
 
 // Whether a slot has a story that may overtake or be overtaken. Readers haven't yet seen one that
@@ -504,6 +509,7 @@ pub fn Draft.swap(edit self, upper: Slot, lower: Slot) {
   @placement.swap(upper, lower)
   proof rules.swap_adds_no_topic(@refresh, earlier, @placement, upper, lower)
   proof rules.swap_keeps_limits(@refresh, earlier, @placement, upper, lower)
+  proof rules.swap_holds_breaking_news(@refresh, earlier, @placement, upper, lower)
   prove rules.keeps_stays(@refresh, earlier)
   prove every slot, occupant in @refresh.before.occupants {
     if (slot == upper or slot == lower) and @placement.story_in(slot) == occupant.story {

@@ -209,6 +209,16 @@ fn drop_if_in_wrong_section(edit next: Draft, slot: Slot) {
 // The slot that a waiting story's topic would give up for it to lead. There's one only if the topic
 // is just at its limit below the lead, and the story beats one that scores may displace.
 fn slot_to_give_up(next: Draft, contest: Contest, story: Str) -> Slot? {
+  claim if result is some(slot) {
+    slot != lead and next.is_open(slot) and every a: Slot {
+      every b: Slot {
+        if shares_topic(next, story, a) and shares_topic(next, story, b) {
+          a == b or a == slot or b == slot
+        }
+      }
+    }
+  }
+
   taken = next.topic_slots(story, lead)
   if taken.size != section_of(lead).topic_limit { return none }
   taken
@@ -216,7 +226,19 @@ fn slot_to_give_up(next: Draft, contest: Contest, story: Str) -> Slot? {
     .min_by(slot => contest.cost(next.placement, slot))
 }
 
+// Whether a UK slot below the lead has the story's topic in it.
+spec fn shares_topic(next: Draft, story: Str, slot: Slot) -> Bool {
+  rules.shares_topic(next.refresh.desk, next.placement, story, lead, slot)
+}
+
 fn could_lead(next: Draft, contest: Contest, story: Str) -> Bool {
+  claim if result {
+    next.refresh.desk.stories.get(story)?.section == :uk and match next.placement.slot_of(story) {
+      some(slot) => next.is_free_to_rise(slot)
+      none => next.is_waiting(story)
+    }
+  }
+
   if next.refresh.desk.story(story).section != :uk { return false }
   match next.placement.slot_of(story) {
     some(slot) => next.is_free_to_rise(slot)

@@ -100,6 +100,7 @@ pub spec fn keeps_topic_limits(refresh: Refresh, next: Placement) -> Bool {
 spec fn could_have_stayed(refresh: Refresh, next: Placement, story: Str, to: Slot) -> Bool {
   any from: Slot {
     refresh.before.story_in(from) == story
+      and from != lead
       and section_of(from) == section_of(to)
       and not has_pin_or_breaking_news(refresh, next, from)
   }
@@ -250,6 +251,7 @@ pub proof fn swap_keeps_limits(
     section_of(a) == section_of(b)
   require earlier.story_in(a) is not none, earlier.story_in(b) is not none
   require not refresh.is_reserved(earlier, a), not refresh.is_reserved(earlier, b)
+  require a != lead, b != lead
   require every slot: Slot {
     next.story_in(slot) == earlier.story_in(swapped_with(slot, a, b))
   }
@@ -265,6 +267,7 @@ pub proof fn swap_keeps_limits(
   prove every slot: Slot {
     from = swapped_with(slot, a, b)
     if next.story_in(slot) is some(story)
+        and slot != lead
         and not has_pin_or_breaking_news(refresh, earlier, from)
         and refresh.before.story_in(from) == story {
       could_have_stayed(refresh, next, story, slot)
@@ -275,6 +278,91 @@ pub proof fn swap_keeps_limits(
     if next.story_in(slot) is some(story)
         and could_have_stayed(refresh, earlier, story, swapped_with(slot, a, b)) {
       could_have_stayed(refresh, next, story, slot)
+    }
+  }
+}
+
+pub proof fn swap_holds_breaking_news(
+  refresh: Refresh,
+  earlier: Placement,
+  next: Placement,
+  a: Slot,
+  b: Slot,
+) {
+  require holds_breaking_news(refresh, earlier), section_of(a) == section_of(b)
+  require not refresh.is_reserved(earlier, a), not refresh.is_reserved(earlier, b)
+  require every slot: Slot {
+    next.story_in(slot) == earlier.story_in(swapped_with(slot, a, b))
+  }
+
+  claim holds_breaking_news(refresh, next)
+
+  // Breaking news is replaced only in a full section, and this one isn't.
+  prove every slot, occupant in refresh.before.occupants {
+    if earlier.story_in(slot) is some(rival)
+        and refresh.desk.is_breaking(occupant.story, refresh.now)
+        and may_replace(refresh, earlier, rival, occupant.story, slot) {
+      section_of(slot) != section_of(a) and may_replace(refresh, next, rival, occupant.story, slot)
+    }
+  }
+}
+
+// The story in `from` has taken the lead, and no other story has moved.
+pub spec fn has_risen_to_lead(earlier: Placement, next: Placement, from: Slot) -> Bool {
+  from != lead and section_of(from) == :uk and every slot: Slot {
+    next.story_in(slot)
+      == if slot == lead {
+        earlier.story_in(from)
+      } else if slot == from {
+        none
+      } else {
+        earlier.story_in(slot)
+      }
+  }
+}
+
+pub proof fn rise_keeps_limits(refresh: Refresh, earlier: Placement, next: Placement, from: Slot) {
+  require keeps_topic_limits(refresh, earlier), has_risen_to_lead(earlier, next, from)
+  require earlier.story_in(from) == refresh.before.story_in(from), not refresh.desk.pins.has(from)
+  claim keeps_topic_limits(refresh, next)
+
+  prove if next.story_in(lead) is some(story) { could_have_stayed(refresh, next, story, lead) }
+  prove every slot: Slot {
+    if slot != lead
+        and next.story_in(slot) is some(story)
+        and could_have_stayed(refresh, earlier, story, slot) {
+      could_have_stayed(refresh, next, story, slot)
+    }
+  }
+
+  prove every slot: Slot {
+    if slot != lead
+        and next.story_in(slot) is some(story)
+        and has_room(refresh.desk, earlier, story, slot) {
+      has_room(refresh.desk, next, story, slot)
+    }
+  }
+}
+
+pub proof fn rise_holds_breaking_news(
+  refresh: Refresh,
+  earlier: Placement,
+  next: Placement,
+  from: Slot,
+) {
+  require holds_breaking_news(refresh, earlier), has_risen_to_lead(earlier, next, from)
+  require not refresh.is_reserved(earlier, lead)
+  require refresh.before.occupants.get(from) is some(occupant)
+    and earlier.story_in(from) == occupant.story
+    and may_win_lead(refresh, occupant)
+  claim holds_breaking_news(refresh, next)
+
+  // Breaking news is replaced only in a full section, and the lead was free.
+  prove every slot, occupant in refresh.before.occupants {
+    if earlier.story_in(slot) is some(rival)
+        and refresh.desk.is_breaking(occupant.story, refresh.now)
+        and may_replace(refresh, earlier, rival, occupant.story, slot) {
+      section_of(slot) != :uk and may_replace(refresh, next, rival, occupant.story, slot)
     }
   }
 }
@@ -614,6 +702,15 @@ pub proof fn quiet_refresh_keeps_stays(refresh: Refresh, next: Placement) {
     if refresh.now - occupant.since < refresh.stay
         and not refresh.desk.withdrawn.has(occupant.story) {
       next.story_in(slot) == occupant.story
+    }
+  }
+
+  // Breaking news is on the page already, and has no cause to break in anywhere.
+  prove every slot: Slot {
+    if next.story_in(slot) is some(rival) and may_break_in(refresh, next, rival, slot) {
+      any from: Slot {
+        refresh.before.story_in(from) == rival and has_lost_slot(refresh, next, rival, from, slot)
+      }
     }
   }
 }
