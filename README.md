@@ -86,6 +86,10 @@ These hold for every page that the new side shows, all through any day, whatever
 - Only a pin or breaking news can put a topic over its limit. While it's over, its stories may still rise to the lead or swap slots, since that adds none.
 - A slot is empty only if each of its section's stories that's off the page is withdrawn, stale or ruled out by the topic limit. The lead can still be empty while there are stories below it.
 
+**The lead**
+- No story is made the lead for its score above a UK story on the page that outscores it, unless that one is pinned or is in a stay that began earlier. That covers every new lead but a pin, and breaking news that has just broken, was off the page or has lost its slot to a pin.
+- The rules above for stays and topic limits cover the choice of the lead too.
+
 **Breaking news**
 - In every minute, a breaking story that hasn't been withdrawn is on the page, unless each slot of its section has a pin or a story that broke at least as recently.
 - When it comes to a slot without a pin, only pins and other breaking news are above it in its section.
@@ -112,20 +116,21 @@ These hold for every page that the new side shows, all through any day, whatever
 - A pin lasts just until its story is unpinned, withdrawn or pinned elsewhere, or another story's pin takes the slot. A story is breaking for an hour from its latest `breaking`. Its section, its topic and the time when it was published never change.
 - The page is refreshed at each event and at least every ten minutes, from the first event until midnight. Each refresh starts from the page before, and knows of all the events so far, in order, and no others.
 
-The proofs start from a day that has been read, and stop at the pages and reasons that the new placement works out, before they're made into a report. They take the table of which slot is in which section as given. They don't say that Python answers or that a run finishes. Nor do they say that the best stories are chosen: a page that was filled with the worst ones would meet them.
+The proofs start from a day that has been read, and stop at the pages and reasons that the new placement works out, before they're made into a report. They take the table of which slot is in which section as given. They don't say that Python answers or that a run finishes. Nor do they say that the best stories are chosen: a page that was filled with the worst ones would meet them, so long as the best of those led.
 
 **Checked on every refresh:** Python scores every live story, and the old page has no withdrawn story and none twice. Otherwise the replay stops.
 
 **Only tested:**
-- Which story leads, and that better stories do get on the page, in the slots described above.
+- That the best story that's free to lead does take the lead, and only by more than the margin, and which story its topic gives up for it.
+- That better stories do get on the page, in the slots described above.
 - That a story leaves once it's free to, if its topic is over the limit or its pin to a UK slot has ended.
 - The order in which several breaking stories take the slots that are free, and which of two that broke in the same minute gets a slot. Also that a story does rise as it breaks.
 - That a stale story's leaving is put down to its age and not to its topic or its pin's end, and that it leaves before its topic is counted.
 - Which swaps are made, and that each is won by more than PERCENT.
-- The new side's other reasons, including those for swaps, all of the old side's, and the list of moves that's made from them.
+- The new side's other reasons, including those for swaps, all of the old side's, and the list of moves that's made from them. That includes never saying that a score "isn't enough" when no score would have been.
 - Which moves are needless, the totals, and what's printed.
 - Reading a day and the options, the layout, what Python is told, and all of the Python.
 
-For those, the invented day and random ones are run through the real module. Each page and reason is checked against a separate statement of the rules, and each figure of the summary against a separate count of the pages. The slots of the new side's breaking news are compared with a plain model's, and some of the days have more of it than there are slots. So are the swaps and their reasons, starting from the same refresh without overtaking. A random day's moves and differing pages are also checked as they're printed. The printed figures and pages are tried with and without `--edition`.
+For those, the invented day and random ones are run through the real module. Each page and reason is checked against a separate statement of the rules, and each figure of the summary against a separate count of the pages. The slots of the new side's breaking news are compared with a plain model's, and some of the days have more of it than there are slots. So are the swaps and their reasons, starting from the same refresh without overtaking. So is the choice of the lead, and on some of the days the stories that want it mostly have full topics. A random day's moves and differing pages are also checked as they're printed. The printed figures and pages are tried with and without `--edition`.
 
 The invented day takes a fraction of a second. A day of 20,000 stories with a refresh in every minute takes over three minutes, nearly all of it in Python's scoring.

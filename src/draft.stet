@@ -22,7 +22,7 @@ pub type Draft { pub readonly refresh: Refresh, pub readonly placement: Placemen
 // Starts from the page before, and makes the moves that editors, breaking news and age demand.
 pub fn Draft.start(refresh: Refresh) -> Draft {
   proved require rules.keeps_nations_apart(refresh.before, refresh.desk)
-  claim identical(result.refresh, refresh)
+  claim identical(result.refresh, refresh), is_uncontested(refresh, result.placement)
 
   var placement = edited(refresh)
 
@@ -48,12 +48,17 @@ spec fn keeps_editors_rules(refresh: Refresh, next: Placement) -> Bool {
   rules.shows_nothing_withdrawn(refresh, next)
     and rules.obeys_pins(refresh, next)
     and rules.keeps_to_sections(refresh, next)
-    and has_only_forced_arrivals(refresh, next)
+    and is_uncontested(refresh, next)
     and rules.keeps_stays(refresh, next)
     and rules.holds_breaking_news(refresh, next)
     and rules.puts_breaking_news_highest(refresh, next)
     and rules.explains_departures(refresh, next)
     and rules.explains_arrivals(refresh, next)
+}
+
+// No story has come to a slot for its score.
+pub spec fn is_uncontested(refresh: Refresh, next: Placement) -> Bool {
+  has_only_forced_arrivals(refresh, next) and has_no_lead_by_score(refresh, next)
 }
 
 spec fn has_only_forced_arrivals(refresh: Refresh, next: Placement) -> Bool {
@@ -62,6 +67,10 @@ spec fn has_only_forced_arrivals(refresh: Refresh, next: Placement) -> Bool {
       or next.story_in(slot) == refresh.before.story_in(slot)
       or refresh.is_reserved(next, slot)
   }
+}
+
+spec fn has_no_lead_by_score(refresh: Refresh, next: Placement) -> Bool {
+  not (next.story_in(lead) is some(story) and rules.is_new_lead_by_score(refresh, story))
 }
 
 // All the breaking news that has been placed so far is at least as recent as this story.
@@ -213,6 +222,7 @@ proof fn breaking_in_keeps_rules(
   }
 
   claim rules.keeps_stays(refresh, next), rules.holds_breaking_news(refresh, next)
+  claim if has_no_lead_by_score(refresh, earlier) { has_no_lead_by_score(refresh, next) }
 
   // If the story has no slot, it has lost any that it had.
   prove every slot: Slot {
@@ -367,6 +377,7 @@ pub fn Draft.topic_slots(self, story: Str, slot: Slot) -> List<Slot> {
   }
 
   claim result.size < 2 or result[0] < result[1]
+  claim result.size < 3 or result[1] < result[2]
 
   desk = @refresh.desk
   section_of(slot)

@@ -1,4 +1,6 @@
 // The new placement. It starts from the page before, and moves a story only for a reason.
+part proofs/lead
+
 import ./desk { Desk }
 import ./draft { Draft }
 import ./events { Minute }
@@ -93,7 +95,12 @@ pub fn place(
         or desk.is_breaking(occupant.story, now)
         or (before.occupants.get(slot) == occupant and now - occupant.since < policy.stay)
     }
+  } by {
+    rules.old_story_has_cause(refresh, result, before.after(result, now))
   }
+
+  // No story is made the lead above a better one that could have led.
+  claim rules.leads_with_the_best(refresh, before.after(result, now), scores)
 
   // With overtaking, no strong story is left below a weak one if both were free to move.
   claim if policy.overtake is some(percent) {
@@ -111,12 +118,27 @@ pub fn place(
   })
 
   compete(edit next, Contest { scores, margin: policy.margin })
-  if policy.overtake is some(margin) { put_in_order(edit next, Contest { scores, margin }) }
+  spec placed = next
+  if policy.overtake is some(margin) {
+    put_in_order(edit next, Contest { scores, margin })
+    proof settled_page_is_in_order(next, before.after(next.placement, now), Contest {
+      scores,
+      margin,
+    })
+  }
+
+  proof best_lead_goes_live(placed, next.placement, before.after(next.placement, now), Contest {
+    scores,
+    margin: policy.margin,
+  })
+
   next.placement
 }
 
 // Lets the scores decide the slots that are open.
 fn compete(edit next: Draft, contest: Contest) {
+  proved require draft.is_uncontested(next.refresh, next.placement)
+  claim has_best_lead(next, contest)
   claim identical(next.refresh, old next.refresh)
   claim rules.fills_gaps(next.refresh, next.placement)
   claim every slot: Slot { is_at_home_if_open(next, slot) }
@@ -124,12 +146,14 @@ fn compete(edit next: Draft, contest: Contest) {
   ranked = contest.ranked(next.refresh.desk)
   for index, slot in layout.slots {
     invariant every done in layout.slots[..index] { is_at_home_if_open(next, done) }
+    invariant draft.is_uncontested(next.refresh, next.placement)
 
     drop_if_in_wrong_section(edit next, slot)
   }
 
   for story in reverse ranked {
     invariant every slot: Slot { is_at_home_if_open(next, slot) }
+    invariant draft.is_uncontested(next.refresh, next.placement)
 
     drop_if_surplus(edit next, contest, story)
   }
@@ -140,6 +164,9 @@ fn compete(edit next: Draft, contest: Contest) {
     invariant every done in ranked[..index] {
       rules.has_no_gap_for(next.refresh, next.placement, done)
     }
+
+    invariant has_best_lead(next, contest)
+    invariant every later in index..ranked.size { is_no_threat(next, contest, ranked[later]) }
 
     offer_a_slot(edit next, contest, story)
   }
@@ -159,6 +186,7 @@ fn Contest.score(self, story: Str) -> Int {
 // The live stories, best first. Of two with the same score, the one published first is better.
 fn Contest.ranked(self, desk: Desk) -> List<Text> {
   claim every story, _ in desk.stories { desk.withdrawn.has(story) or result.has(story) }
+  claim is_ranked(self, result)
 
   desk.stories.keys().filter(story => desk.is_live(story)).sorted_by(story => -@score(story))
 }
@@ -219,24 +247,36 @@ fn slot_to_give_up(next: Draft, contest: Contest, story: Str) -> Slot? {
     }
   }
 
-  taken = next.topic_slots(story, lead)
-  if taken.size != section_of(lead).topic_limit { return none }
-  taken
-    .filter(slot => next.is_open(slot) and contest.beats(story, next.placement.story_in(slot)))
-    .min_by(slot => contest.cost(next.placement, slot))
-}
+  claim if result is some(slot) {
+    shares_topic(next, story, slot) and could_win(next, contest, story, slot)
+  } else {
+    rules.has_room(next.refresh.desk, next.placement, story, lead)
+      or is_barred(next, contest, story)
+  }
 
-// Whether a UK slot below the lead has the story's topic in it.
-spec fn shares_topic(next: Draft, story: Str, slot: Slot) -> Bool {
-  rules.shares_topic(next.refresh.desk, next.placement, story, lead, slot)
+  taken = next.topic_slots(story, lead)
+  proof third_slot_bars(next, contest, story, taken)
+  if taken.size != section_of(lead).topic_limit { return none }
+  beaten =
+    taken.filter(slot => next.is_open(slot) and contest.beats(story, next.placement.story_in(slot)))
+  prove every slot in taken { beaten.has(slot) == could_win(next, contest, story, slot) }
+  prove every slot: Slot {
+    if shares_topic(next, story, slot) and could_win(next, contest, story, slot) {
+      beaten.has(slot)
+    }
+  }
+
+  beaten.min_by(slot => contest.cost(next.placement, slot))
 }
 
 fn could_lead(next: Draft, contest: Contest, story: Str) -> Bool {
   claim if result {
-    next.refresh.desk.stories.get(story)?.section == :uk and match next.placement.slot_of(story) {
+    is_uk(next, story) and match next.placement.slot_of(story) {
       some(slot) => next.is_free_to_rise(slot)
-      none => next.is_waiting(story)
+      none => is_off_page(next, story)
     }
+  } else {
+    cannot_lead(next, contest, story)
   }
 
   if next.refresh.desk.story(story).section != :uk { return false }
@@ -249,21 +289,40 @@ fn could_lead(next: Draft, contest: Contest, story: Str) -> Bool {
 
 // Overtaking aside, the lead is the one slot that a story may move to for its score.
 fn choose_lead(edit next: Draft, contest: Contest, ranked: [Text]) {
+  proved require draft.is_uncontested(next.refresh, next.placement), is_ranked(contest, ranked)
+  proved require every story, _ in next.refresh.desk.stories {
+    next.refresh.desk.withdrawn.has(story) or ranked.has(story)
+  }
+
+  claim has_best_lead(next, contest), every story in ranked { is_no_threat(next, contest, story) }
   proved require every slot: Slot { is_at_home_if_open(next, slot) }
   claim identical(next.refresh, old next.refresh)
   claim every slot: Slot { is_at_home_if_open(next, slot) }
 
   if not next.is_open(lead) { return }
-  best = ranked.first_where(story => could_lead(next, contest, story)) else return
-  if not contest.beats(best, next.placement.story_in(lead)) { return }
-  match next.placement.slot_of(best) {
-    some(slot) => next.promote(slot)
-    none => {
-      if slot_to_give_up(next, contest, best) is some(slot) {
-        next.release(slot, :outscored_by(best))
-      }
+  prove every story in ranked {
+    if cannot_lead(next, contest, story) { is_no_threat(next, contest, story) }
+  } by {
+    barred_story_is_no_threat(next, contest, story)
+  }
 
+  best = ranked.first_where(story => could_lead(next, contest, story)) else return
+  prove every story in ranked {
+    points(contest, story) <= points(contest, best) or cannot_lead(next, contest, story)
+  }
+
+  if not contest.beats(best, next.placement.story_in(lead)) { return }
+  spec earlier = next
+  match next.placement.slot_of(best) {
+    some(slot) => {
+      next.promote(slot)
+      proof winner_is_best(earlier, next, contest, best, slot)
+    }
+    none => {
+      given_up = slot_to_give_up(next, contest, best)
+      if given_up is some(slot) { next.release(slot, :outscored_by(best)) }
       next.award(lead, best)
+      proof winner_is_best(earlier, next, contest, best, given_up else lead)
     }
   }
 }
@@ -273,6 +332,7 @@ fn offer_a_slot(edit next: Draft, contest: Contest, story: Str) {
   proved require every slot: Slot { is_at_home_if_open(next, slot) }
   claim identical(next.refresh, old next.refresh)
   claim every slot: Slot { is_at_home_if_open(next, slot) }
+  claim keeps_best_lead(old next, next, contest, story)
   claim rules.has_no_gap_for(next.refresh, next.placement, story)
   claim every other: Text {
     if rules.has_no_gap_for(next.refresh, old next.placement, other) {
@@ -298,9 +358,10 @@ fn offer_a_slot(edit next: Draft, contest: Contest, story: Str) {
   }
 
   if not contest.beats(story, next.placement.story_in(weakest)) { return }
-  spec earlier = next.placement
+  spec earlier = next
   next.award(weakest, story)
-  proof rules.newcomer_opens_no_gap(next.refresh, earlier, next.placement, story, weakest)
+  proof rules.newcomer_opens_no_gap(next.refresh, earlier.placement, next.placement, story, weakest)
+  proof newcomer_is_no_rival(earlier, next, contest, story, weakest)
 }
 
 // Goes once down each section, and lets strong stories overtake weak ones.
@@ -327,6 +388,16 @@ fn put_in_order(edit next: Draft, contest: Contest) {
 spec fn is_settled(next: Draft, contest: Contest, upper: Slot) -> Bool {
   every lower: Slot {
     if can_swap(next, upper, lower) { is_within(next, contest, upper, lower, contest.margin) }
+  }
+}
+
+proof fn settled_page_is_in_order(next: Draft, shown: Page, contest: Contest) {
+  require every slot: Slot { is_settled(next, contest, slot) }
+  require every slot: Slot { shown.story_in(slot) == next.placement.story_in(slot) }
+  claim rules.is_in_order(next.refresh, shown, contest.scores, contest.margin)
+
+  prove every slot, occupant in shown.occupants {
+    next.is_movable(slot) == rules.is_movable(next.refresh, slot, occupant.story)
   }
 }
 

@@ -163,6 +163,7 @@ spec fn may_follow(
 ) -> Bool {
   refresh = policy.refresh(before, newsdesk, now)
   rules.may_go_live(refresh, next.page)
+    and rules.leads_with_the_best(refresh, next.page, next.scores)
     and if policy.overtake is some(percent) {
       rules.is_in_order(refresh, next.page, next.scores, percent)
     } else {

@@ -388,6 +388,20 @@ pub spec fn keeps_max_age(refresh: Refresh, next: Placement) -> Bool {
   }
 }
 
+pub proof fn old_story_has_cause(refresh: Refresh, next: Placement, shown: Page) {
+  require keeps_max_age(refresh, next), obeys_pins(refresh, next), is_page_of(refresh, next, shown)
+  require keeps_nations_apart(shown, refresh.desk)
+  claim every slot, occupant in shown.occupants {
+    if refresh.max_age is some(limit) {
+      (refresh.desk.published_at.get(occupant.story) is some(at) and refresh.now - at < limit)
+        or refresh.desk.is_breaking(occupant.story, refresh.now)
+        or refresh.desk.pins.get(slot) == occupant.story
+        or (refresh.before.occupants.get(slot) == occupant
+          and refresh.now - occupant.since < refresh.stay)
+    }
+  }
+}
+
 // A breaking story keeps its slot even after its stay, unless it wins the lead, or newer news has
 // to replace it.
 pub spec fn holds_breaking_news(refresh: Refresh, next: Placement) -> Bool {
@@ -637,6 +651,42 @@ pub spec fn explains_arrivals(refresh: Refresh, next: Placement) -> Bool {
       :sorted | :sorted_as_breaking => false
     }
   }
+}
+
+// No story is made the lead for its score above a UK story that outscores it, unless that one is
+// pinned or is in a stay that began earlier.
+pub spec fn leads_with_the_best(refresh: Refresh, shown: Page, scores: Map<Text, Score>) -> Bool {
+  opaque
+  every slot, occupant in shown.occupants {
+    if shown.story_in(lead) is some(leader)
+        and is_new_lead_by_score(refresh, leader)
+        and refresh.desk.stories.get(occupant.story)?.section == :uk
+        and scores.get(leader) is some(a)
+        and scores.get(occupant.story) is some(b)
+        and b > a {
+      is_held(refresh, slot, occupant.story)
+    }
+  }
+}
+
+// Whether only its score could have brought a story to the lead in this refresh. Breaking news
+// needs no score if it has just broken, was off the page or has lost its slot to a pin.
+pub spec fn is_new_lead_by_score(refresh: Refresh, story: Str) -> Bool {
+  newsdesk = refresh.desk
+  refresh.before.story_in(lead) != story
+    and not newsdesk.pins.has(lead)
+    and (not newsdesk.is_breaking(story, refresh.now)
+      or (newsdesk.broke_at.get(story) != refresh.now and any from: Slot {
+        refresh.before.story_in(from) == story and not newsdesk.pins.has(from)
+      }))
+}
+
+// The story is pinned to the slot, or had it before this refresh and is still in its stay.
+pub spec fn is_held(refresh: Refresh, slot: Slot, story: Str) -> Bool {
+  refresh.desk.pins.get(slot) == story
+    or (refresh.before.occupants.get(slot) is some(was)
+      and was.story == story
+      and refresh.now - was.since < refresh.stay)
 }
 
 // The story in a slot isn't the lead, pinned or breaking, and has finished its stay or has only
