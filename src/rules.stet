@@ -326,15 +326,6 @@ pub proof fn rise_keeps_limits(refresh: Refresh, earlier: Placement, next: Place
   require earlier.story_in(from) == refresh.before.story_in(from), not refresh.desk.pins.has(from)
   claim keeps_topic_limits(refresh, next)
 
-  prove if next.story_in(lead) is some(story) { could_have_stayed(refresh, next, story, lead) }
-  prove every slot: Slot {
-    if slot != lead
-        and next.story_in(slot) is some(story)
-        and could_have_stayed(refresh, earlier, story, slot) {
-      could_have_stayed(refresh, next, story, slot)
-    }
-  }
-
   prove every slot: Slot {
     if slot != lead
         and next.story_in(slot) is some(story)

@@ -106,10 +106,6 @@ proof fn third_slot_bars(next: Draft, contest: Contest, story: Str, taken: [Slot
   require taken.size < 2 or taken[0] < taken[1], taken.size < 3 or taken[1] < taken[2]
   claim taken.size < 2 or is_full_without(next, story, lead)
   claim taken.size < 3 or is_barred(next, contest, story)
-
-  prove taken.size < 2
-    or (shares_topic(next, story, taken[0]) and shares_topic(next, story, taken[1]))
-  prove taken.size < 3 or shares_topic(next, story, taken[2])
 }
 
 proof fn barred_story_is_no_threat(next: Draft, contest: Contest, story: Str) {
