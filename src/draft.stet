@@ -413,6 +413,10 @@ pub fn Draft.release(edit self, slot: Slot, reason: Departure) {
       == if other == slot { none } else { (old @placement).story_in(other) }
   }
 
+  claim every story: Text {
+    if (old @placement).slot_of(story) is none { @placement.slot_of(story) is none }
+  }
+
   @placement.vacate(slot, reason)
 }
 

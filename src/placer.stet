@@ -238,17 +238,13 @@ fn drop_if_in_wrong_section(edit next: Draft, slot: Slot) {
 // is just at its limit below the lead, and the story beats one that scores may displace.
 fn slot_to_give_up(next: Draft, contest: Contest, story: Str) -> Slot? {
   claim if result is some(slot) {
-    slot != lead and next.is_open(slot) and every a: Slot {
+    shares_topic(next, story, slot) and could_win(next, contest, story, slot) and every a: Slot {
       every b: Slot {
         if shares_topic(next, story, a) and shares_topic(next, story, b) {
           a == b or a == slot or b == slot
         }
       }
     }
-  }
-
-  claim if result is some(slot) {
-    shares_topic(next, story, slot) and could_win(next, contest, story, slot)
   } else {
     rules.has_room(next.refresh.desk, next.placement, story, lead)
       or is_barred(next, contest, story)
@@ -294,10 +290,10 @@ fn choose_lead(edit next: Draft, contest: Contest, ranked: [Text]) {
     next.refresh.desk.withdrawn.has(story) or ranked.has(story)
   }
 
-  claim has_best_lead(next, contest), every story in ranked { is_no_threat(next, contest, story) }
   proved require every slot: Slot { is_at_home_if_open(next, slot) }
   claim identical(next.refresh, old next.refresh)
   claim every slot: Slot { is_at_home_if_open(next, slot) }
+  claim has_best_lead(next, contest), every story in ranked { is_no_threat(next, contest, story) }
 
   if not next.is_open(lead) { return }
   prove every story in ranked {
