@@ -54,7 +54,7 @@ The old module, legacy/homepage.py, scores a story by its priority, its age, its
 5. A topic may have two UK slots, and one of each nation's. Pins and breaking news can go over that. The topic then loses its weakest story that isn't pinned or breaking, even if that's the lead, once that story's stay ends.
 6. With `--overtake PERCENT`, from 0 to 65535, each section is then put in order. Going down it once, each *movable* story swaps with the best movable one below it, if that outscores it by more than PERCENT. A story is movable if it isn't the lead, pinned or breaking, and has finished its stay or has only come to its slot in this refresh. However often it swaps, it makes one move.
 
-Unpinning doesn't undo a pin at once. An unpinned story keeps its slot for the rest of its stay or its breaking hour, like any other, so it takes another pin to move it sooner.
+Unpinning doesn't undo a pin at once. An unpinned story keeps its slot for the rest of its stay or its breaking hour, with only the exceptions that those steps give any story. So it takes another pin for an editor to move it sooner.
 
 With `--max-age MINUTES`, from 1 to 1440, a story is **stale** once that long has passed since it was published, except while it's pinned or breaking. Straight after step 2, each stale story whose stay is over leaves the page, as "too old, at 67 min". One that's in its stay finishes it first, since only an editor or breaking news may cut a stay short. Stale stories are passed over for every slot, so a slot may go to a weaker story or be left empty. A pin or breaking news still brings an old story back. The option adds no refreshes, and doesn't affect the old side.
 
@@ -93,7 +93,7 @@ These hold for every page that the new side shows, all through any day, whatever
 **Breaking news**
 - In every minute, a breaking story that hasn't been withdrawn is on the page, unless each slot of its section has a pin or a story that broke at least as recently.
 - When it comes to a slot without a pin, only pins and other breaking news are above it in its section.
-- During its hour, it leaves its slot only for a pin or a withdrawal, to rise in the minute when it breaks, to take the lead, or because other breaking news replaces it. To take the lead at any other time, it has to be a UK story that has finished its stay, and the lead can't be pinned, breaking or in its stay.
+- During its hour, it leaves its slot only for a pin or a withdrawal, to rise in the minute when it breaks, because other breaking news replaces it, or to win the lead. That last is only for a UK story that has finished its stay, and a lead that isn't pinned, breaking or in its stay.
 - It's replaced only by a story that broke in a later minute, has no slot of its own to keep, and finds all of its section held by pins and breaking news. The story that goes is the oldest news there that isn't pinned, or the lower of two that broke in one minute.
 
 **With `--max-age`**
