@@ -6,6 +6,8 @@ import ./totals
 
 const short_day: [u8] = embed "../test/short-day.txt"
 const short_report: [u8] = embed "../test/short-day.out"
+
+// Each of these folders has days, as NAME.txt, and their reports, as NAME.out.
 const breaking_days: [(Str, [u8])] = embed "../test/breaking/"
 const lead_days: [(Str, [u8])] = embed "../test/lead/"
 const overtaking_days: [(Str, [u8])] = embed "../test/overtaking/"
@@ -45,6 +47,16 @@ fn printed() -> List<Text> {
 fn has_printed(expected: [Str]) -> Bool {
   lines = printed()
   expected.all(wanted => lines.any(line => line == wanted))
+}
+
+fn saved_file(folder: [(Str, [u8])], name: Str) -> List<u8> {
+  copy (folder.first_where(file => file.0 == name) else panic("there's no such file")).1
+}
+
+// Replays a saved day, and compares the whole report with the saved one.
+fn check_report(folder: [(Str, [u8])], name: Str, options: Str) {
+  Fs.files["day"] = saved_file(folder, "{name}.txt")
+  expect shadow("day {options}") == 0 and Stdout.out == saved_file(folder, "{name}.out")
 }
 
 test "a short day's whole report" { expect shadow("short") == 0 and Stdout.out == short_report }
@@ -200,15 +212,11 @@ test "the whole report of a day on which newer breaking news replaces older" {
     ("loses-to-pin", "--edition scotland"),
     ("goes-home", "--story m4"),
   )
-  files = Map.of_pairs(breaking_days)
-  Fs.files["day"] = copy try files.get("{name}.txt")
-  expect shadow("day {options}") == 0 and Stdout.out == try files.get("{name}.out")
+  check_report(breaking_days, name, options)
 }
 
 test "the old side blames breaking news, and not a score, when that has all of a section" {
-  files = Map.of_pairs(breaking_days)
-  Fs.files["day"] = copy try files.get("no-score-enough.txt")
-  expect shadow("day --edition wales") == 0 and Stdout.out == try files.get("no-score-enough.out")
+  check_report(breaking_days, "no-score-enough", "--edition wales")
 }
 
 test "the old side names the highest story that moves as breaking news" {
@@ -262,9 +270,7 @@ test "the whole report of a day on which the best story should take the lead" {
     ("weaker-in-its-stay", "--edition wales"),
     ("within-margin", "--story resigns --margin 50"),
   )
-  files = Map.of_pairs(lead_days)
-  Fs.files["day"] = copy try files.get("{name}.txt")
-  expect shadow("day {options}") == 0 and Stdout.out == try files.get("{name}.out")
+  check_report(lead_days, name, options)
 }
 
 test "on the invented day, breaking news takes the lead once its stay is over" {
@@ -273,18 +279,20 @@ test "on the invented day, breaking news takes the lead once its stay is over" {
 }
 
 test "the whole report of a day on which a strong story is below a weak one" {
-  (name, arguments) = each(
-    ("newcomer", "day --edition wales --overtake 15"),
-    ("without", "day --summary"),
-    ("waits-for-stay", "day --story rescue --overtake 15"),
-    ("exactly-percent", "day --story senedd --overtake 25"),
-    ("past-a-pin", "day --edition england --overtake 15"),
-    ("displaced", "day --edition scotland --overtake 25"),
-    ("invented", "--summary --overtake 15"),
+  (name, options) = each(
+    ("newcomer", "--edition wales --overtake 15"),
+    ("without", "--summary"),
+    ("waits-for-stay", "--story rescue --overtake 15"),
+    ("exactly-percent", "--story senedd --overtake 25"),
+    ("past-a-pin", "--edition england --overtake 15"),
+    ("displaced", "--edition scotland --overtake 25"),
   )
-  files = Map.of_pairs(overtaking_days)
-  if files.get("{name}.txt") is some(text) { Fs.files["day"] = copy text }
-  expect shadow(arguments) == 0 and Stdout.out == try files.get("{name}.out")
+  check_report(overtaking_days, name, options)
+}
+
+test "the invented day's totals with overtaking" {
+  expect shadow("--summary --overtake 15") == 0
+  expect Stdout.out == saved_file(overtaking_days, "invented.out")
 }
 
 test "--overtake takes any percentage from 0 to 65535" {
@@ -297,19 +305,21 @@ test "--overtake takes any percentage from 0 to 65535" {
 }
 
 test "the whole report of a day on which stories go stale" {
-  (name, arguments) = each(
-    ("weaker-or-none", "day --edition wales --max-age 60"),
-    ("between-refreshes", "day --edition ni --max-age 60"),
-    ("unpinned", "day --edition england --max-age 60"),
-    ("breaks-late", "day --story vote --max-age 45"),
-    ("lead", "day --edition scotland --max-age 80 --overtake 25"),
-    ("after-a-pin", "day --edition scotland --max-age 60"),
-    ("finishes-its-stay", "day --story talks --max-age 60"),
-    ("invented", "--summary --max-age 480"),
+  (name, options) = each(
+    ("weaker-or-none", "--edition wales --max-age 60"),
+    ("between-refreshes", "--edition ni --max-age 60"),
+    ("unpinned", "--edition england --max-age 60"),
+    ("breaks-late", "--story vote --max-age 45"),
+    ("lead", "--edition scotland --max-age 80 --overtake 25"),
+    ("after-a-pin", "--edition scotland --max-age 60"),
+    ("finishes-its-stay", "--story talks --max-age 60"),
   )
-  files = Map.of_pairs(stale_days)
-  if files.get("{name}.txt") is some(text) { Fs.files["day"] = copy text }
-  expect shadow(arguments) == 0 and Stdout.out == try files.get("{name}.out")
+  check_report(stale_days, name, options)
+}
+
+test "the invented day's totals with a maximum age" {
+  expect shadow("--summary --max-age 480") == 0
+  expect Stdout.out == saved_file(stale_days, "invented.out")
 }
 
 test "--max-age takes any number of minutes from 1 to 1440" {
