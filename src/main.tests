@@ -9,6 +9,7 @@ const short_report: [u8] = embed "../test/short-day.out"
 
 // Each of these folders has days, as NAME.txt, and their reports, as NAME.out.
 const breaking_days: [(Str, [u8])] = embed "../test/breaking/"
+const corner_days: [(Str, [u8])] = embed "../test/corners/"
 const lead_days: [(Str, [u8])] = embed "../test/lead/"
 const overtaking_days: [(Str, [u8])] = embed "../test/overtaking/"
 const stale_days: [(Str, [u8])] = embed "../test/stale/"
@@ -25,6 +26,10 @@ fn days() -> FakeDisk {
   ])
   disk.files["empty"] = []
   disk.files["typo"] = concat(["06:00 publish a uk world 3 A\n06:10 withdraw b\n"])
+  disk.files["wrong-nation"] = concat([
+    "# Late shift\n23:00 publish ferry scotland weather 2 Ferries cancelled\n",
+    "\n23:10 pin ferry wales-1\n",
+  ])
   disk.files["latin-1"] = concat(["06:00 publish a uk world 3 ", [0xa3], "5\n"])
   disk
 }
@@ -373,6 +378,18 @@ test "--story says if a side never showed the story" {
   expect has_printed(["old: ni-1 from 23:45 15 min", "new: never shown"])
 }
 
+test "the whole report of a day that meets a corner of the rules" {
+  (name, options) = each(
+    ("too-late", "--edition england"),
+    ("lead-over-limit", "--edition ni"),
+    ("topic-taken", "--edition wales"),
+    ("late-shift", "--stay 10 --margin 0"),
+    ("never-shown", "--story cup"),
+    ("nothing-happened", "--overtake 0 --max-age 1440"),
+  )
+  check_report(corner_days, name, options)
+}
+
 test "an empty day has totals of nothing" {
   expect shadow("empty") == 0 and has_printed(["Moves 0 0", "Average age on show - -"])
   expect has_printed(["Time out of order 0 min 0 min"])
@@ -381,6 +398,7 @@ test "an empty day has totals of nothing" {
 test "a bad day or option exits with 2, and prints no report" {
   (arguments, message) = each(
     ("typo", "line 2: no story with that name has been published yet"),
+    ("wrong-nation", "line 4: a nation's slots take only that nation's stories"),
     ("missing", "no such file"),
     ("latin-1", "UTF-8"),
     ("short --stay 0", "--stay"),
