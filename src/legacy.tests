@@ -1,3 +1,4 @@
+import ./helpers { event_of, tell }
 import ./python { FilledSlot, Python }
 
 type Rig { legacy: Legacy, desk: Desk = Desk.new(), page: Page = Page.empty() }
@@ -14,9 +15,8 @@ fn rig() -> Rig {
 }
 
 fn Rig.tell(edit self, line: Str) {
-  timed = events.parse_line("00:00 {line}") else panic("the line has an event")
-  @desk.apply(0, timed.event)
-  @legacy.tell(0, timed.event)
+  tell(edit @desk, 0, line)
+  @legacy.tell(0, event_of(line))
 }
 
 fn Rig.refresh(edit self) -> Map<Slot, Departure> {

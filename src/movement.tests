@@ -1,3 +1,4 @@
+import ./helpers { tell }
 import ./page { Arrival, Came, Left, Placement }
 
 fn leaves(slot: Slot, since: Minute, reason: Departure = :sorted) -> Move {
@@ -71,7 +72,7 @@ test "a story's age forces nothing" {
 
 test "a story's age is averaged over each minute that it's on show" {
   var desk = Desk.new(), placement = Placement.empty(), totals = Totals {}
-  desk.apply(10, (try events.parse_line("00:10 publish a uk world 3 A")).event)
+  tell(edit desk, 10, "publish a uk world 3 A")
   placement.seat(3, "a", :filled_gap)
   page = Page.empty().after(placement, 20)
   totals.add_page(page, [0, 1], desk, 20, 5)
@@ -85,17 +86,13 @@ test "a story's age is averaged over each minute that it's on show" {
 fn is_disordered(seats: [(Str, Score)], news: [Str] = [], now: Minute = 0) -> Bool {
   var desk = Desk.new(), placement = Placement.empty(), scores = Map<Text, Score>()
   for (name, score) in seats {
-    tell(edit desk, "publish {name} wales world 3 Words")
+    tell(edit desk, 0, "publish {name} wales world 3 Words")
     placement.seat(layout.slot_named(name) else panic("it's a slot"), name, :filled_gap)
     scores[name] = score
   }
 
-  for line in news { tell(edit desk, line) }
+  for line in news { tell(edit desk, 0, line) }
   is_out_of_order(Page.empty().after(placement, now), layout.slots, desk, scores, now)
-}
-
-fn tell(edit desk: Desk, line: Str) {
-  desk.apply(0, (events.parse_line("00:00 {line}") else panic("the line has an event")).event)
 }
 
 test "a page is out of order if a story outscores any above it in its section by over 50%" {

@@ -1,3 +1,4 @@
+import ./helpers { tell }
 import ./layout { Section }
 import ./page { Departure, Move }
 import ./wording
@@ -14,10 +15,7 @@ type Rig {
   now: Minute = 0,
 }
 
-fn Rig.tell(edit self, line: Str) {
-  timed = events.parse_line("00:00 {line}") else panic("the line has an event")
-  @desk.apply(@now, timed.event)
-}
+fn Rig.tell(edit self, line: Str) { tell(edit @desk, @now, line) }
 
 fn Rig.publish(edit self, story: Str, section_and_topic: Str, score: Score) {
   @tell("publish {story} {section_and_topic} 3 Words")

@@ -1,3 +1,4 @@
+import ./helpers { event_of }
 import ./page { Arrival, Departure }
 
 fn said(left_for: Departure?, came_for: Arrival?) -> Text {
@@ -40,6 +41,6 @@ test needless {
 }
 
 test "a headline can't send codes to the terminal" {
-  timed = try events.parse_line("06:00 publish a uk world 3 £5 \u{1b}[2J")
-  expect event(timed.event) == "a is published (uk, world): £5 \u{fffd}[2J"
+  published = event_of("publish a uk world 3 £5 \u{1b}[2J")
+  expect event(published) == "a is published (uk, world): £5 \u{fffd}[2J"
 }
