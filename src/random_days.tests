@@ -359,8 +359,11 @@ test "every page keeps the rules with a maximum age" (seed: u64, stay: u8, age: 
   })
 }
 
-test "a random day keeps the rules when the best story for an empty lead has a full topic" {
-  check_day(random_day(4), Policy { stay: 19, margin: 0, overtake: 0 })
+// This was a random day that found a bug. At 23:40, s18 has to leave so that s21 can lead.
+const full_topic_day: Str = embed "../test/full-topic-day.txt"
+
+test "a day keeps the rules when the best story for an empty lead has a full topic" {
+  check_day(full_topic_day, Policy { stay: 19, margin: 0, overtake: 0 })
 }
 
 const invented_day: Str = embed "../days/storm-day.txt"
