@@ -10,7 +10,7 @@ type Held = Map<Slot, Text>
 pub fn check_slots(change: Change) {
   var shown = Held()
   for slot, (story, _) in change.shown {
-    if change.record.is_forced(story) { shown[slot] = story }
+    if change.record.is_pinned_or_breaking(story) { shown[slot] = story }
   }
 
   var expected = modeled(change)

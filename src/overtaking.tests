@@ -15,7 +15,7 @@ fn is_movable(change: Change, slot: Slot) -> Bool {
   (story, since) = change.shown.get(slot) else return false
   now = change.record.now
   slot_name(slot) != "uk-1"
-    and not change.record.is_forced(story)
+    and not change.record.is_pinned_or_breaking(story)
     and (now - since >= change.policy.stay or since == now)
 }
 

@@ -175,7 +175,7 @@ fn had_nowhere_else(change: Change, story: Str) -> Bool {
   Change { record, before, shown, .. } = change
   slots_in(record.section(story)).all(
     slot => story_in(shown, slot) is some(holder)
-      and record.is_forced(holder)
+      and record.is_pinned_or_breaking(holder)
       and (story_in(before, slot) != story or record.has_pin_on(slot))
   )
 }
@@ -185,7 +185,7 @@ fn had_nowhere_else(change: Change, story: Str) -> Bool {
 fn check_topics_and_sections(change: Change) {
   Change { record, before, shown, .. } = change
   for slot, (story, _) in shown {
-    if record.is_forced(story) { continue }
+    if record.is_pinned_or_breaking(story) { continue }
     if story_in(before, slot) == story and not change.was_free(slot) { continue }
     expect section_name(slot) == record.section(story)
     expect change.ahead_on_topic(shown, story, slot) < topic_limit(slot)
@@ -204,7 +204,10 @@ fn check_freshness(change: Change) {
     if slot_of(shown, story) is not none or change.is_stale(story) { continue }
     for slot in slots_in(record.section(story)) {
       (holder, since) = shown.get(slot) else continue
-      if record.now - since < change.policy.stay or record.is_forced(holder) { continue }
+      if record.now - since < change.policy.stay or record.is_pinned_or_breaking(holder) {
+        continue
+      }
+
       if others_on_topic(record, shown, story, slot) >= topic_limit(slot) { continue }
       expect not change.beats(story, holder)
     }

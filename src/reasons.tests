@@ -39,7 +39,7 @@ pub fn check_both(change: Change) {
     if move.came is some(came) {
       expect (came.reason is :pinned) == record.pinned_to.has(story)
       expect (came.reason is :pinned | :breaking | :led_as_breaking | :sorted_as_breaking)
-        == record.is_forced(story)
+        == record.is_pinned_or_breaking(story)
       expect (came.reason is :breaking) == change.was_broken_into(came.slot)
     }
 
@@ -99,7 +99,10 @@ fn is_in_sorted_place(change: Change, story: Str, slot: Slot) -> Bool {
   record.section(story) == section_name(slot)
     and others_on_topic(record, shown, story, slot) < topic_limit(slot)
     and change.outcome.scores.all((other, _) => {
-      if record.section(other) != record.section(story) or record.is_forced(other) { return true }
+      if record.section(other) != record.section(story) or record.is_pinned_or_breaking(other) {
+        return true
+      }
+
       match slot_of(shown, other) {
         some(above) if above < slot => change.score(other) >= change.score(story)
         some(_) => change.score(other) <= change.score(story)
@@ -111,7 +114,8 @@ fn is_in_sorted_place(change: Change, story: Str, slot: Slot) -> Bool {
 fn is_outscored_everywhere(change: Change, story: Str) -> Bool {
   slots_in(change.record.section(story)).all(
     slot => story_in(change.shown, slot) is some(holder)
-      and (change.record.is_forced(holder) or change.score(holder) >= change.score(story))
+      and (change.record.is_pinned_or_breaking(holder)
+        or change.score(holder) >= change.score(story))
   )
 }
 

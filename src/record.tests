@@ -52,14 +52,16 @@ pub fn Record.is_breaking(self, story: Str) -> Bool {
 
 pub fn Record.break_time(self, story: Str) -> Int { @broke_at.get(story) else panic("it broke") }
 
-pub fn Record.is_forced(self, story: Str) -> Bool { @pinned_to.has(story) or @is_breaking(story) }
+pub fn Record.is_pinned_or_breaking(self, story: Str) -> Bool {
+  @pinned_to.has(story) or @is_breaking(story)
+}
 
 pub fn Record.age(self, story: Str) -> Int {
   @now - (@published_at.get(story) else panic("published"))
 }
 
 pub fn Record.is_stale(self, story: Str, max_age: Int?) -> Bool {
-  max_age is some(minutes) and @age(story) >= minutes and not @is_forced(story)
+  max_age is some(minutes) and @age(story) >= minutes and not @is_pinned_or_breaking(story)
 }
 
 pub fn Record.has_pin_on(self, slot: Slot) -> Bool { @pinned_to.any((_, to) => to == slot) }
@@ -186,7 +188,7 @@ pub fn Change.rose_as_it_broke(self, from: Slot) -> Bool {
 pub fn Change.was_free(self, slot: Slot) -> Bool {
   @before.get(slot) is some((story, since))
     and @record.now - since >= @policy.stay
-    and not @record.is_forced(story)
+    and not @record.is_pinned_or_breaking(story)
     and not @was_forced_out(slot)
 }
 
@@ -207,6 +209,6 @@ pub fn Change.ahead_on_topic(self, page: Showing, story: Str, slot: Slot) -> Int
     other => story_in(page, other) is some(holder)
       and holder != story
       and @record.topic(holder) == @record.topic(story)
-      and (@record.is_forced(holder) or @score(holder) >= @score(story))
+      and (@record.is_pinned_or_breaking(holder) or @score(holder) >= @score(story))
   )
 }

@@ -46,11 +46,11 @@ fn Side.refresh(edit self, record: Record, outcome: Outcome, policy: Policy) {
 
 fn is_too_low(change: Change, slot: Slot) -> Bool {
   story = story_in(change.shown, slot) else return false
-  not change.record.is_forced(story)
+  not change.record.is_pinned_or_breaking(story)
     and slots_in(section_name(slot)).any(
       above => above < slot
         and story_in(change.shown, above) is some(other)
-        and not change.record.is_forced(other)
+        and not change.record.is_pinned_or_breaking(other)
         and 2 * change.score(story) > 3 * change.score(other)
     )
 }
