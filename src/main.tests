@@ -2,7 +2,7 @@
 import system { FakeDisk, FakeEnv, FakeLog, FakeStdout }
 import ./python { Python }
 import ./random_days { breaking_night, random_day }
-import ./totals
+import ./checks/totals
 
 const short_day: [u8] = embed "../test/short-day.txt"
 const short_report: [u8] = embed "../test/short-day.out"

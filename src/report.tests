@@ -1,6 +1,6 @@
 import ./day { Day }
 import ./random_days { random_day }
-import ./record { section_name }
+import ./checks/record { section_name }
 import ./replay { Replay }
 
 fn is_on(editions: [Edition], slot: Slot?) -> Bool {

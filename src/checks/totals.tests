@@ -1,10 +1,10 @@
 // Works out a day's totals from README.md's words, for main.tests to compare with the report's. It
 // takes only the pages from the replay, and goes through them a minute at a time.
-import ./day { Day }
-import ./layout { Edition, Slot, slot_name }
-import ./placer { Policy }
+import ../day { Day }
+import ../layout { Edition, Slot, slot_name }
+import ../placer { Policy }
 import ./record { Change, Record, Showing, section_name, shown_after, slot_of, slots_in, story_in }
-import ./replay { Outcome, Replay }
+import ../replay { Outcome, Replay }
 
 data Departure { story: Text, slot: Slot, at: Int, was_forced: Bool }
 

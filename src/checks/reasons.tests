@@ -1,7 +1,7 @@
 // Checks that a refresh's moves turn the page before into this one, and that each reason is true.
-// random_days.tests runs these.
-import ./layout { Slot }
-import ./page { Came, Left, Move }
+// whole_days.tests runs these.
+import ../layout { Slot }
+import ../page { Came, Left, Move }
 import ./record {
   Change, Showing, others_on_topic, section_name, slot_of, slots_in, story_in, topic_limit,
 }

@@ -1,9 +1,9 @@
 // A plain model of overtaking, from NOTES.md's words. It starts from the page that the same refresh
-// gives without overtaking. random_days.tests runs it.
-import ./layout { Section, Slot, slot_name }
+// gives without overtaking. whole_days.tests runs it.
+import ../layout { Section, Slot, slot_name }
 import ./record { Change, section_name, slot_of, slots_in, story_in }
-import ./replay { Outcome }
-import ./wording
+import ../replay { Outcome }
+import ../wording
 
 pub fn check(placed: Change, finished: Change, percent: Int) {
   check_model(placed, finished, percent)

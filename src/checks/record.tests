@@ -1,10 +1,10 @@
 // The tests' own record of the desk and of stays, for checking a replay. It shares no code with the
 // program's, and it knows the layout only by the slots' names.
-import ./day { Day }
-import ./events { Event, Minute, Story, Topic }
-import ./layout { Slot, slot_name }
-import ./placer { Policy }
-import ./replay { Outcome }
+import ../day { Day }
+import ../events { Event, Minute, Story, Topic }
+import ../layout { Slot, slot_name }
+import ../placer { Policy }
+import ../replay { Outcome }
 
 pub data Record {
   stories: Map<Text, Story> = Map(),
