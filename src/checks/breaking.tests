@@ -6,7 +6,7 @@ import ./record { Change, Record, section_name, slot_of, slots_in }
 type Held = Map<Slot, Text>
 
 // The page has just the pins and breaking news that the model gives it, in the same slots, except
-// that one may then have won a lead that the model left free. reasons.check_lead says which.
+// that one may then have won a lead that the model left free. lead.check says which.
 pub fn check_slots(change: Change) {
   var shown = Held()
   for slot, (story, _) in change.shown {

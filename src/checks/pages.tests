@@ -30,7 +30,7 @@ pub fn check_both(record: Record, shown: Showing, max_age: Int?) {
 }
 
 // A story keeps its slot for its stay, and while it's breaking unless it wins the lead or newer
-// news needs it. reasons.check_lead says whether it should have won.
+// news needs it. lead.check says whether it should have won.
 pub fn check_stays(change: Change) {
   Change { record, before, shown, .. } = change
   for slot, (story, _) in before {

@@ -2,6 +2,7 @@
 // whole_days.tests runs these.
 import ../layout { Slot }
 import ../page { Came, Left, Move }
+import ./lead
 import ./record {
   Change, Showing, others_on_topic, section_name, slot_of, slots_in, story_in, topic_limit,
 }
@@ -143,108 +144,35 @@ fn is_crowded_out(change: Change, page: Showing, story: Str) -> Bool {
 
 pub fn check_new(change: Change) {
   check_both(change)
-  opening = before_the_contest(change)
-  given_up = check_lead(change, opening)
+  opening = lead.before_the_contest(change)
+  contest = Contest { opening, lead_win: lead.winner(change, opening) }
   for move in change.outcome.moves {
-    if move.came is some(came) {
-      expect if came.slot == given_up {
-        came.reason is :filled_gap
-      } else {
-        is_true_arrival(change, opening, move.story, came)
-      }
-    }
-
-    if move.left is some(left) {
-      expect if left.slot == given_up {
-        left.reason is :outscored_by(rival) and story_in(change.shown, 0) == rival
-      } else {
-        is_true_departure(change, opening, move, left)
-      }
-    }
+    if move.came is some(came) { expect is_true_arrival(change, contest, move.story, came) }
+    if move.left is some(left) { expect is_true_departure(change, contest, move, left) }
   }
 }
 
-// The page once pins, breaking news, age and topic limits have had their way, but no score has won
-// a slot.
-fn before_the_contest(change: Change) -> Showing {
-  var page = copy change.before
-  for move in change.outcome.moves {
-    if move.left is some(left) and left.reason is not :rose_to_lead | :outscored_by(_) {
-      _ = page.swap_remove(left.slot)
-    }
-  }
+// The page that scores had to work with, and what the model says of its lead.
+type Contest { opening: read Showing, lead_win: lead.Win? }
 
-  for slot, showing in change.shown {
-    if change.record.has_pin_on(slot) or change.was_broken_into(slot) { page[slot] = showing }
-  }
-
-  page
+// The story that a newcomer had to outscore for a slot. There's none in one that the new lead
+// freed.
+fn Contest.story_to_beat(self, slot: Slot) -> Str? {
+  if @lead_win?.from == slot or @lead_win?.given_up == slot { return none }
+  story_in(@opening, slot)
 }
 
-// The best story that's free to lead has the lead just if the lead was open and it won by the
-// margin. Of two that tie, the one published first is the best. Returns the slot that its topic
-// gave up for it, if there's one.
-fn check_lead(change: Change, opening: Showing) -> Slot? {
-  record = change.record
-  var best: Text? = none
-  for story, _ in record.stories {
-    if record.withdrawn.has(story) or record.section(story) != "uk" or change.is_stale(story) {
-      continue
-    }
-
-    is_free = match slot_of(opening, story) {
-      some(slot) => story_in(change.before, slot) == story and change.was_free_to_lead(slot)
-      none => others_on_topic(record, opening, story, 0) < 2
-        or outscored_on_topic(change, opening, story) is not none
-    }
-
-    if is_free and not (best is some(rival) and change.score(rival) >= change.score(story)) {
-      best = story
-    }
-  }
-
-  holder = story_in(opening, 0)
-  has_won = best is some(story)
-    and (holder is none
-      or (holder is some(rival) and change.was_free(0) and change.beats(story, rival)))
-  expect if has_won {
-    story_in(change.shown, 0) == best
-  } else {
-    story_in(change.shown, 0) == holder
-  }
-
-  winner = try best
-  if not has_won or slot_of(opening, winner) is not none { return none }
-  given_up = try outscored_on_topic(change, opening, winner)
-  expect story_in(change.shown, given_up) != story_in(opening, given_up)
-  given_up
+// Where the story that outscored the one in a slot has gone.
+fn Contest.winners_slot(self, slot: Slot) -> Slot {
+  if @lead_win?.given_up == slot { 0 } else { slot }
 }
 
-// If a story's topic has exactly two UK slots below the lead, the one whose story it outscores by
-// the margin, and isn't pinned, breaking or in its stay. Of two, it's the weaker or else the lower.
-fn outscored_on_topic(change: Change, opening: Showing, story: Str) -> Slot? {
-  if others_on_topic(change.record, opening, story, 0) != 2 { return none }
-  var weakest: (Slot, Int)? = none
-  for slot in slots_in("uk")[1..] {
-    rival = story_in(opening, slot) else continue
-    if change.record.topic(rival) == change.record.topic(story)
-        and change.was_free(slot)
-        and change.beats(story, rival)
-        and not (weakest is some((_, score)) and score < change.score(rival)) {
-      weakest = (slot, change.score(rival))
-    }
-  }
-
-  (try weakest).0
-}
-
-fn is_true_arrival(change: Change, opening: Showing, story: Str, came: Came) -> Bool {
+fn is_true_arrival(change: Change, contest: Contest, story: Str, came: Came) -> Bool {
   match came.reason {
     :pinned | :breaking => true
     :led_as_breaking => came.slot == 0 and change.record.is_breaking(story)
-    :filled_gap => story_in(opening, came.slot) is none
-      or story_in(opening, came.slot) == story_in(change.shown, 0)
-    :outscored(rival) => story_in(opening, came.slot) == rival
+    :filled_gap => contest.story_to_beat(came.slot) is none
+    :outscored(rival) => contest.story_to_beat(came.slot) == rival
       and change.beats(story, rival)
       and (came.slot == 0 or was_weakest(change, rival, story, came.slot))
     :sorted | :sorted_as_breaking | :stayed => false
@@ -263,13 +191,13 @@ fn was_weakest(change: Change, rival: Str, newcomer: Str, slot: Slot) -> Bool {
   })
 }
 
-fn is_true_departure(change: Change, opening: Showing, move: Move, left: Left) -> Bool {
+fn is_true_departure(change: Change, contest: Contest, move: Move, left: Left) -> Bool {
   match left.reason {
-    :rose_to_lead => move.came?.slot == 0  // check_lead says that it was the best.
-    :outscored_by(rival) =>
-      story_in(change.shown, left.slot) == rival and change.beats(rival, move.story)
+    :rose_to_lead => move.came?.slot == 0  // lead.check says that it was the best.
+    :outscored_by(rival) => story_in(change.shown, contest.winners_slot(left.slot)) == rival
+      and change.beats(rival, move.story)
     :lost_to_breaking(_) => change.was_broken_into(left.slot)
-    :over_topic_limit => is_crowded_out(change, opening, move.story)
+    :over_topic_limit => is_crowded_out(change, contest.opening, move.story)
     :too_old(age) => change.is_stale(move.story) and age == change.record.age(move.story)
     :swapped | :sorted => false
     else => true

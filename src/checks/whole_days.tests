@@ -3,6 +3,7 @@
 import ./breaking
 import ../day { Day }
 import ../layout { slot_name }
+import ./lead
 import ./overtaking
 import ../page { Page }
 import ./pages
@@ -22,6 +23,7 @@ fn check_placing(change: Change) {
   pages.check_topics_and_sections(change)
   pages.check_freshness(change)
   pages.check_nothing_better_below(change)
+  lead.check(change)
   reasons.check_new(change)
 }
 
