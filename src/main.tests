@@ -1,7 +1,7 @@
 // These tests run the real main, and the real Python module, on a simulated machine.
 import system { FakeDisk, FakeEnv, FakeLog, FakeStdout }
 import ./python { Python }
-import ./random_days { breaking_night, random_day }
+import ./random_days { Drawn, breaking_night, random_day }
 import ./checks/totals
 
 const short_day: [u8] = embed "../test/short-day.txt"
@@ -89,37 +89,29 @@ fn check_totals(text: Str, policy: Policy, edition: Edition?) {
 
 test "a random day's totals agree with a count of its pages" (
   seed: u64,
-  stay: u8,
-  margin: u8,
+  drawn: Drawn,
   edition: Edition?,
 ) {
   set_time_limit(240s)
-  check_totals(random_day(seed), Policy { stay: 1 + Int(stay) % 45, margin: margin % 40 }, edition)
+  check_totals(random_day(seed), drawn.plain(), edition)
 }
 
 test "a random day's totals with overtaking agree with a count of its pages" (
   seed: u64,
-  stay: u8,
-  percent: u8,
+  drawn: Drawn,
   edition: Edition?,
 ) {
   set_time_limit(240s)
-  check_totals(
-    random_day(seed),
-    Policy { stay: 1 + Int(stay) % 45, overtake: u16(percent % 60) },
-    edition,
-  )
+  check_totals(random_day(seed), drawn.with_overtaking(), edition)
 }
 
 test "a random day's totals with a maximum age agree with a count of its pages" (
   seed: u64,
-  age: u8,
-  percent: u8?,
+  drawn: Drawn,
   edition: Edition?,
 ) {
   set_time_limit(240s)
-  overtake = percent.map(drawn => u16(drawn % 60))
-  check_totals(random_day(seed), Policy { overtake, max_age: 1 + Int(age) % 150 }, edition)
+  check_totals(random_day(seed), drawn.with_max_age(), edition)
 }
 
 test "the totals of a night of breaking news agree with a count of its pages" (seed: u64) {

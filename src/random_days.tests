@@ -1,6 +1,7 @@
-// Draws days for other tests to replay.
+// Draws days for other tests to replay, and policies to replay them with.
 import random
 import ./events
+import ./placer { Policy }
 
 // A busy evening, with few topics and nations so that stories compete. It has bursts, in which
 // stories tie and events share a minute, and lulls, in which stays and breaking news run out.
@@ -110,4 +111,29 @@ pub fn contested_night(seed: u64) -> Text {
   }
 
   text
+}
+
+// Mostly a busy evening, and now and then a night of breaking news.
+pub fn mixed_day(seed: u64) -> Text {
+  if seed % 4 == 3 { breaking_night(seed) } else { random_day(seed) }
+}
+
+// A test takes these numbers as a parameter, and asks for the kind of policy that it's about.
+pub data Drawn { stay: u8, margin: u8, percent: u8, has_overtaking: Bool, age: u8 }
+
+pub fn Drawn.plain(self) -> Policy { Policy { stay: 1 + Int(@stay) % 45, margin: @margin % 60 } }
+
+pub fn Drawn.with_overtaking(self) -> Policy { Policy { ..@plain(), overtake: u16(@percent % 60) } }
+
+pub fn Drawn.with_or_without_overtaking(self) -> Policy {
+  if @has_overtaking { @with_overtaking() } else { @plain() }
+}
+
+// Its stays are longer, so that stories often go stale during one.
+pub fn Drawn.with_max_age(self) -> Policy {
+  Policy {
+    ..@with_or_without_overtaking(),
+    stay: 1 + Int(@stay) % 90,
+    max_age: 1 + Int(@age) % 150,
+  }
 }

@@ -9,7 +9,7 @@ import ../page { Page }
 import ./pages
 import ../placer { Margin, Policy }
 import ../python { Spell }
-import ../random_days { breaking_night, contested_night, random_day }
+import ../random_days { Drawn, breaking_night, contested_night, mixed_day, random_day }
 import ./reasons
 import ./record { Change, Record, Showing, shown_after }
 import ../replay { Frame, Outcome, Replay }
@@ -89,48 +89,29 @@ fn check_day(text: Str, policy: Policy) {
   }
 }
 
-test "every page of a random day keeps the rules" (seed: u64, stay: u8, margin: u8) {
+test "every page of a random day keeps the rules" (seed: u64, drawn: Drawn) {
   set_time_limit(120s)
-  check_day(random_day(seed), Policy { stay: 1 + Int(stay) % 45, margin: margin % 40 })
+  check_day(random_day(seed), drawn.plain())
 }
 
-test "every page of a night of breaking news keeps the rules" (seed: u64, stay: u8, margin: u8) {
+test "every page of a night of breaking news keeps the rules" (seed: u64, drawn: Drawn) {
   set_time_limit(120s)
-  check_day(breaking_night(seed), Policy { stay: 1 + Int(stay) % 45, margin: margin % 40 })
+  check_day(breaking_night(seed), drawn.plain())
 }
 
-test "every page of a night with a contested lead keeps the rules" (
-  seed: u64,
-  stay: u8,
-  margin: u8,
-  percent: u8?,
-) {
+test "every page of a night with a contested lead keeps the rules" (seed: u64, drawn: Drawn) {
   set_time_limit(120s)
-  check_day(contested_night(seed), Policy {
-    stay: 1 + Int(stay) % 45,
-    margin: margin % 60,
-    overtake: percent.map(drawn => u16(drawn % 60)),
-  })
+  check_day(contested_night(seed), drawn.with_or_without_overtaking())
 }
 
-test "every page keeps the rules with overtaking" (seed: u64, stay: u8, margin: u8, percent: u8) {
+test "every page keeps the rules with overtaking" (seed: u64, drawn: Drawn) {
   set_time_limit(120s)
-  text = if seed % 4 == 3 { breaking_night(seed) } else { random_day(seed) }
-  check_day(text, Policy {
-    stay: 1 + Int(stay) % 45,
-    margin: margin % 40,
-    overtake: u16(percent % 60),
-  })
+  check_day(mixed_day(seed), drawn.with_overtaking())
 }
 
-test "every page keeps the rules with a maximum age" (seed: u64, stay: u8, age: u8, percent: u8?) {
+test "every page keeps the rules with a maximum age" (seed: u64, drawn: Drawn) {
   set_time_limit(120s)
-  text = if seed % 4 == 3 { breaking_night(seed) } else { random_day(seed) }
-  check_day(text, Policy {
-    stay: 1 + Int(stay) % 90,
-    overtake: percent.map(drawn => u16(drawn % 60)),
-    max_age: 1 + Int(age) % 150,
-  })
+  check_day(mixed_day(seed), drawn.with_max_age())
 }
 
 // This was a random day that found a bug. At 23:40, s18 has to leave so that s21 can lead.
