@@ -1,4 +1,6 @@
 import ./helpers { event_of, tell }
+import ./layout { Slot }
+import ./page { Departure }
 import ./python { FilledSlot, Python }
 
 type Rig { legacy: Legacy, desk: Desk = Desk.new(), page: Page = Page.empty() }
@@ -82,7 +84,7 @@ test "a page that breaks a rule is refused" {
   made.tell("withdraw b")
   first = FilledSlot { slot: "uk-1", story: "a", basis: :score }
   filled = Filled { slots: [first, FilledSlot { slot, story, basis: :score }], crowded_out: [] }
-  expect checked_seats(filled, made.desk, 7) fails WrongAnswer { at: 7, problem }
+  expect checked_page(filled, made.desk, 7) fails WrongAnswer { at: 7, problem }
 }
 
 test "a missing score is refused" {
