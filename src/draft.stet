@@ -433,32 +433,7 @@ pub fn Draft.award(edit self, slot: Slot, story: Str) {
 
   spec earlier = @placement
   win(edit @placement, slot, story)
-  proof newcomer_with_room_keeps_limits(@refresh, earlier, @placement, story, slot)
-}
-
-proof fn newcomer_with_room_keeps_limits(
-  refresh: Refresh,
-  earlier: Placement,
-  next: Placement,
-  story: Str,
-  slot: Slot,
-) {
-  require rules.keeps_topic_limits(refresh, earlier),
-    rules.has_room(refresh.desk, earlier, story, slot)
-  require not refresh.is_reserved(earlier, slot), not refresh.desk.is_breaking(story, refresh.now)
-  require every other: Slot {
-    next.story_in(other) == if other == slot { story } else { earlier.story_in(other) }
-  }
-
-  claim rules.keeps_topic_limits(refresh, next)
-
-  prove every other: Slot {
-    if other != slot
-        and earlier.story_in(other) is some(holder)
-        and rules.has_room(refresh.desk, earlier, holder, other) {
-      rules.has_room(refresh.desk, next, holder, other)
-    }
-  }
+  proof rules.newcomer_with_room_keeps_limits(@refresh, earlier, @placement, story, slot)
 }
 
 // Moves a UK story up to the lead for its score.
