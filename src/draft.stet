@@ -3,7 +3,8 @@
 import ./desk { Desk }
 import ./layout { Slot, lead, section_of }
 import ./page { Arrival, Departure, Occupant, Page, Placement }
-import ./rules { Refresh }
+import ./refresh { Refresh }
+import ./rules
 
 pub type Draft { pub readonly refresh: Refresh, pub readonly placement: Placement }
   claim rules.keeps_nations_apart(@refresh.before, @refresh.desk)
@@ -442,7 +443,7 @@ pub fn Draft.promote(edit self, from: Slot) {
   proved require @placement.story_in(from) is some(story)
     and @refresh.desk.stories.get(story)?.section == :uk
   claim identical(@refresh, old @refresh)
-  claim rules.has_risen_to_lead(old @placement, @placement, from)
+  claim page.has_risen_to_lead(old @placement, @placement, from)
 
   spec earlier = @placement
   story: Text = @placement.story_in(from) else panic("the slot has a story")

@@ -10,9 +10,9 @@ import ./events
 import ./layout { Edition }
 import ./legacy
 import ./placer { Margin, Policy }
+import ./refresh { MaxAge, Stay }
 import ./replay { Replay }
 import ./report { Report }
-import ./rules { MaxAge, Stay }
 
 // Replays a news day through the old homepage placement and the new one, and shows each page that
 // differs, with the reason for every move.

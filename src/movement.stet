@@ -4,7 +4,7 @@ import ./events { Minute }
 import ./layout { Slot, lead, section_of }
 import ./page { Departure, Move, Page }
 import ./python { Score }
-import ./rules { Stay }
+import ./refresh { Stay }
 
 // A story that comes back within this long needn't have left.
 const bounce_minutes = 60

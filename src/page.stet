@@ -1,6 +1,6 @@
 // The homepage at one moment, and the moves that lead from one page to the next.
 import ./events { Minute }
-import ./layout { Slot }
+import ./layout { Slot, lead, section_of }
 
 // Why a story came to a slot.
 pub type Arrival =
@@ -151,6 +151,20 @@ pub fn Placement.swap(edit self, upper: Slot, lower: Slot) {
 // The slot that a story comes to `slot` from, when those in `a` and `b` swap.
 pub spec fn swapped_with(slot: Slot, a: Slot, b: Slot) -> Slot {
   if slot == a { b } else if slot == b { a } else { slot }
+}
+
+// The story in `from` has taken the lead, and no other story has moved.
+pub spec fn has_risen_to_lead(earlier: Placement, next: Placement, from: Slot) -> Bool {
+  from != lead and section_of(from) == :uk and every slot: Slot {
+    next.story_in(slot)
+      == if slot == lead {
+        earlier.story_in(from)
+      } else if slot == from {
+        none
+      } else {
+        earlier.story_in(slot)
+      }
+  }
 }
 
 // The page that a placement makes. A story's stay goes on for as long as it keeps its slot.

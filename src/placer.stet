@@ -7,7 +7,8 @@ import ./events { Minute }
 import ./layout { Slot, lead, section_of }
 import ./page { Page, Placement }
 import ./python { Score }
-import ./rules { MaxAge, Refresh, Stay }
+import ./refresh { MaxAge, Refresh, Stay }
+import ./rules
 
 // How far a story has to outscore another to take its slot, as a percentage.
 pub type Margin = u16

@@ -2,6 +2,7 @@ import ./helpers { tell }
 import ./layout { Section }
 import ./page { Departure, Move }
 import ./wording
+import ./refresh { MaxAge }
 
 // A page whose scores are set by hand.
 type Rig {

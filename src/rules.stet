@@ -3,26 +3,11 @@
 part proofs/rules
 
 import ./desk { Desk }
-import ./events { Minute, day_minutes }
+import ./events { Minute }
 import ./layout { Section, Slot, lead, section_of }
-import ./page { Departure, Occupant, Page, Placement, swapped_with }
+import ./page { Departure, Occupant, Page, Placement, has_risen_to_lead, swapped_with }
 import ./python { Score }
-
-// A minimum stay, in minutes.
-pub type Stay = Int where 1 <= it <= day_minutes
-
-// The age in minutes at which a story goes stale.
-pub type MaxAge = Int where 1 <= it <= day_minutes
-
-// The facts that a refresh starts from.
-pub data Refresh {
-  before: read Page,
-  desk: read Desk,
-  now: Minute,
-  stay: Stay,
-  has_overtaking: Bool,
-  max_age: MaxAge?,
-}
+import ./refresh { Refresh }
 
 // Whether `shown` may be the page that goes live at this refresh.
 pub spec fn may_go_live(refresh: Refresh, shown: Page) -> Bool {
@@ -149,20 +134,6 @@ pub spec fn has_no_gap_for(refresh: Refresh, next: Placement, story: Str) -> Boo
     }
   } else {
     true
-  }
-}
-
-// The story in `from` has taken the lead, and no other story has moved.
-pub spec fn has_risen_to_lead(earlier: Placement, next: Placement, from: Slot) -> Bool {
-  from != lead and section_of(from) == :uk and every slot: Slot {
-    next.story_in(slot)
-      == if slot == lead {
-        earlier.story_in(from)
-      } else if slot == from {
-        none
-      } else {
-        earlier.story_in(slot)
-      }
   }
 }
 
@@ -571,19 +542,4 @@ pub spec fn is_too_old(refresh: Refresh, story: Str) -> Bool {
     and at + limit <= refresh.now
     and not refresh.desk.is_pinned(story)
     and not refresh.desk.is_breaking(story, refresh.now)
-}
-
-// Whether a slot has a pin or breaking news in it.
-pub fn Refresh.is_reserved(self, next: Placement, slot: Slot) -> Bool {
-  @desk.pins.has(slot) or (next.story_in(slot) is some(story) and @desk.is_breaking(story, @now))
-}
-
-// Whether a story has reached the maximum age, and is neither pinned nor breaking.
-pub fn Refresh.is_stale(self, story: Str) -> Bool {
-  claim result == is_too_old(self, story)
-
-  @max_age is some(limit)
-    and @desk.age(story, @now) >= limit
-    and not @desk.is_pinned(story)
-    and not @desk.is_breaking(story, @now)
 }
