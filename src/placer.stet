@@ -1,6 +1,7 @@
 // The new placement. It starts from the page before, and moves a story only for a reason.
 part proofs/lead
 
+import ./demands
 import ./desk { Desk }
 import ./draft { Draft }
 import ./events { Minute }
@@ -138,7 +139,7 @@ pub fn place(
 
 // Lets the scores decide the slots that are open.
 fn compete(edit next: Draft, contest: Contest) {
-  proved require draft.is_uncontested(next.refresh, next.placement)
+  proved require demands.is_uncontested(next.refresh, next.placement)
   claim has_best_lead(next, contest)
   claim identical(next.refresh, old next.refresh)
   claim rules.fills_gaps(next.refresh, next.placement)
@@ -147,14 +148,14 @@ fn compete(edit next: Draft, contest: Contest) {
   ranked = contest.ranked(next.refresh.desk)
   for index, slot in layout.slots {
     invariant every done in layout.slots[..index] { is_at_home_if_open(next, done) }
-    invariant draft.is_uncontested(next.refresh, next.placement)
+    invariant demands.is_uncontested(next.refresh, next.placement)
 
     drop_if_in_wrong_section(edit next, slot)
   }
 
   for story in reverse ranked {
     invariant every slot: Slot { is_at_home_if_open(next, slot) }
-    invariant draft.is_uncontested(next.refresh, next.placement)
+    invariant demands.is_uncontested(next.refresh, next.placement)
 
     drop_if_surplus(edit next, contest, story)
   }
@@ -286,7 +287,7 @@ fn could_lead(next: Draft, contest: Contest, story: Str) -> Bool {
 
 // Overtaking aside, the lead is the one slot that a story may move to for its score.
 fn choose_lead(edit next: Draft, contest: Contest, ranked: [Text]) {
-  proved require draft.is_uncontested(next.refresh, next.placement), is_ranked(contest, ranked)
+  proved require demands.is_uncontested(next.refresh, next.placement), is_ranked(contest, ranked)
   proved require every story, _ in next.refresh.desk.stories {
     next.refresh.desk.withdrawn.has(story) or ranked.has(story)
   }

@@ -116,7 +116,7 @@ proof fn barred_story_is_no_threat(next: Draft, contest: Contest, story: Str) {
 // is otherwise the lead.
 proof fn winner_is_best(earlier: Draft, next: Draft, contest: Contest, best: Str, freed: Slot) {
   require identical(next.refresh, earlier.refresh),
-    draft.is_uncontested(earlier.refresh, earlier.placement)
+    demands.is_uncontested(earlier.refresh, earlier.placement)
   require could_win(earlier, contest, best, lead)
   require earlier.refresh.before.story_in(lead) != best
     or rules.has_room(next.refresh.desk, next.placement, best, lead)
