@@ -11,10 +11,10 @@ import ./rules
 // Returns the page before, with all of those moves made.
 pub fn carry_out(refresh: Refresh) -> Placement {
   proved require rules.keeps_nations_apart(refresh.before, refresh.desk)
-  claim keeps_editors_rules(refresh, result)
+  claim keeps_standing_rules(refresh, result), is_uncontested(refresh, result)
   claim rules.shows_breaking_news(refresh, result), rules.keeps_max_age(refresh, result)
 
-  var placement = edited(refresh)
+  var placement = after_withdrawals_and_pins(refresh)
 
   // Breaking news replaces only older news, so a story that's replaced still has its turn to come.
   latest_first = refresh.desk.broke_at.keys().sorted_by(story => -break_time(refresh.desk, story))
@@ -34,11 +34,12 @@ pub fn carry_out(refresh: Refresh) -> Placement {
   placement
 }
 
-spec fn keeps_editors_rules(refresh: Refresh, next: Placement) -> Bool {
+// The rules that hold after each of the steps here. Those for showing breaking news and for the
+// maximum age hold only once their own steps are done.
+spec fn keeps_standing_rules(refresh: Refresh, next: Placement) -> Bool {
   rules.shows_nothing_withdrawn(refresh, next)
     and rules.obeys_pins(refresh, next)
     and rules.keeps_to_sections(refresh, next)
-    and is_uncontested(refresh, next)
     and rules.keeps_stays(refresh, next)
     and rules.holds_breaking_news(refresh, next)
     and rules.puts_breaking_news_highest(refresh, next)
@@ -46,7 +47,8 @@ spec fn keeps_editors_rules(refresh: Refresh, next: Placement) -> Bool {
     and rules.explains_arrivals(refresh, next)
 }
 
-// No story has come to a slot for its score.
+// No story has come to a slot for its score. This isn't a rule, and holds only until scores are
+// looked at.
 pub spec fn is_uncontested(refresh: Refresh, next: Placement) -> Bool {
   has_only_forced_arrivals(refresh, next) and has_no_lead_by_score(refresh, next)
 }
@@ -63,9 +65,9 @@ spec fn has_no_lead_by_score(refresh: Refresh, next: Placement) -> Bool {
   not (next.story_in(lead) is some(story) and rules.is_new_lead_by_score(refresh, story))
 }
 
-// The page before, with the withdrawals and pins carried out.
-fn edited(refresh: Refresh) -> Placement {
-  claim keeps_editors_rules(refresh, result)
+// Returns the page before, with withdrawn stories gone and pinned ones in their slots.
+fn after_withdrawals_and_pins(refresh: Refresh) -> Placement {
+  claim keeps_standing_rules(refresh, result), is_uncontested(refresh, result)
   claim every slot: Slot {
     refresh.desk.pins.has(slot) or result.story_in(slot) == left_alone(refresh, slot)
   }
@@ -125,8 +127,10 @@ fn editors_removal(desk: Desk, slot: Slot, story: Str) -> Departure? {
 
 fn break_in(refresh: Refresh, edit next: Placement, story: Str) {
   proved require rules.keeps_nations_apart(refresh.before, refresh.desk)
-  proved require keeps_editors_rules(refresh, next), has_placed_no_older(refresh, next, story)
-  claim keeps_editors_rules(refresh, next)
+  proved require keeps_standing_rules(refresh, next),
+    is_uncontested(refresh, next),
+    has_placed_no_older(refresh, next, story)
+  claim keeps_standing_rules(refresh, next), is_uncontested(refresh, next)
   claim rules.is_shown_if_breaking(refresh, next, story)
   claim every other, _ in refresh.desk.broke_at {
     if rules.is_as_recent(refresh.desk, other, story)
@@ -220,12 +224,18 @@ fn break_time_in(desk: Desk, next: Placement, slot: Slot) -> Int {
 
 // Only an editor or breaking news can cut a stay short, so a stale story finishes its stay first.
 fn drop_stale(refresh: Refresh, edit next: Placement) {
-  proved require keeps_editors_rules(refresh, next), rules.shows_breaking_news(refresh, next)
-  claim keeps_editors_rules(refresh, next), rules.shows_breaking_news(refresh, next)
+  proved require keeps_standing_rules(refresh, next),
+    is_uncontested(refresh, next),
+    rules.shows_breaking_news(refresh, next)
+  claim keeps_standing_rules(refresh, next),
+    is_uncontested(refresh, next),
+    rules.shows_breaking_news(refresh, next)
   claim rules.keeps_max_age(refresh, next)
 
   for slot, Occupant { story, since } in refresh.before.occupants {
-    invariant keeps_editors_rules(refresh, next), rules.shows_breaking_news(refresh, next)
+    invariant keeps_standing_rules(refresh, next),
+      is_uncontested(refresh, next),
+      rules.shows_breaking_news(refresh, next)
     invariant every other, was in refresh.before.occupants {
       _rest.has(other)
         or next.story_in(other) != was.story
