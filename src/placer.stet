@@ -240,13 +240,15 @@ fn drop_if_in_wrong_section(edit next: Draft, slot: Slot) {
 // is just at its limit below the lead, and the story beats one that scores may displace.
 fn slot_to_give_up(next: Draft, contest: Contest, story: Str) -> Slot? {
   claim if result is some(slot) {
-    shares_topic(next, story, slot) and could_win(next, contest, story, slot) and every a: Slot {
-      every b: Slot {
-        if shares_topic(next, story, a) and shares_topic(next, story, b) {
-          a == b or a == slot or b == slot
+    has_topic_below_lead(next, story, slot)
+      and could_win(next, contest, story, slot)
+      and every a: Slot {
+        every b: Slot {
+          if has_topic_below_lead(next, story, a) and has_topic_below_lead(next, story, b) {
+            a == b or a == slot or b == slot
+          }
         }
       }
-    }
   } else {
     rules.has_room(next.refresh.desk, next.placement, story, lead)
       or is_barred(next, contest, story)
@@ -259,7 +261,7 @@ fn slot_to_give_up(next: Draft, contest: Contest, story: Str) -> Slot? {
     taken.filter(slot => next.is_open(slot) and contest.beats(story, next.placement.story_in(slot)))
   prove every slot in taken { beaten.has(slot) == could_win(next, contest, story, slot) }
   prove every slot: Slot {
-    if shares_topic(next, story, slot) and could_win(next, contest, story, slot) {
+    if has_topic_below_lead(next, story, slot) and could_win(next, contest, story, slot) {
       beaten.has(slot)
     }
   }
@@ -271,7 +273,7 @@ fn could_lead(next: Draft, contest: Contest, story: Str) -> Bool {
   claim if result {
     is_uk(next, story) and match next.placement.slot_of(story) {
       some(slot) => next.is_free_to_rise(slot)
-      none => is_off_page(next, story)
+      none => is_waiting(next, story)
     }
   } else {
     cannot_lead(next, contest, story)
@@ -320,7 +322,7 @@ fn choose_lead(edit next: Draft, contest: Contest, ranked: [Text]) {
       given_up = slot_to_give_up(next, contest, best)
       if given_up is some(slot) { next.release(slot, :outscored_by(best)) }
       next.award(lead, best)
-      proof winner_is_best(earlier, next, contest, best, given_up else lead)
+      proof winner_is_best(earlier, next, contest, best, given_up)
     }
   }
 }

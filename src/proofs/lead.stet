@@ -15,7 +15,8 @@ spec fn is_uk(next: Draft, story: Str) -> Bool {
   next.refresh.desk.stories.get(story)?.section == :uk
 }
 
-spec fn is_off_page(next: Draft, story: Str) -> Bool {
+// The story is off the page, and is neither withdrawn nor stale.
+spec fn is_waiting(next: Draft, story: Str) -> Bool {
   next.refresh.desk.is_live(story)
     and next.placement.slot_of(story) is none
     and not rules.is_too_old(next.refresh, story)
@@ -30,7 +31,7 @@ spec fn could_win(next: Draft, contest: Contest, story: Str, slot: Slot) -> Bool
 }
 
 // Whether a UK slot below the lead has the story's topic in it.
-spec fn shares_topic(next: Draft, story: Str, slot: Slot) -> Bool {
+spec fn has_topic_below_lead(next: Draft, story: Str, slot: Slot) -> Bool {
   rules.shares_topic(next.refresh.desk, next.placement, story, lead, slot)
 }
 
@@ -41,8 +42,8 @@ spec fn is_full_without(next: Draft, story: Str, slot: Slot) -> Bool {
       a != b
         and a != slot
         and b != slot
-        and shares_topic(next, story, a)
-        and shares_topic(next, story, b)
+        and has_topic_below_lead(next, story, a)
+        and has_topic_below_lead(next, story, b)
     }
   }
 }
@@ -50,7 +51,7 @@ spec fn is_full_without(next: Draft, story: Str, slot: Slot) -> Bool {
 // The story's topic keeps it from the lead, and from each UK slot that its score would win.
 spec fn is_barred(next: Draft, contest: Contest, story: Str) -> Bool {
   is_full_without(next, story, lead) and every slot: Slot {
-    if shares_topic(next, story, slot) and could_win(next, contest, story, slot) {
+    if has_topic_below_lead(next, story, slot) and could_win(next, contest, story, slot) {
       is_full_without(next, story, slot)
     }
   }
@@ -66,7 +67,7 @@ spec fn rivals_the_lead(next: Draft, contest: Contest, story: Str) -> Bool {
 
 // If the story is a waiting rival of the lead, there's no slot that it can have.
 spec fn is_no_threat(next: Draft, contest: Contest, story: Str) -> Bool {
-  if is_uk(next, story) and is_off_page(next, story) and rivals_the_lead(next, contest, story) {
+  if is_uk(next, story) and is_waiting(next, story) and rivals_the_lead(next, contest, story) {
     every slot: Slot {
       if section_of(slot) == :uk and could_win(next, contest, story, slot) {
         not rules.has_room(next.refresh.desk, next.placement, story, slot)
@@ -96,13 +97,13 @@ spec fn has_best_lead(next: Draft, contest: Contest) -> Bool {
 spec fn cannot_lead(next: Draft, contest: Contest, story: Str) -> Bool {
   not is_uk(next, story) or match next.placement.slot_of(story) {
     some(slot) => not next.is_free_to_rise(slot)
-    none => not is_off_page(next, story) or is_barred(next, contest, story)
+    none => not is_waiting(next, story) or is_barred(next, contest, story)
   }
 }
 
 // `taken` is the slots below the lead that have the story's topic.
 proof fn third_slot_bars(next: Draft, contest: Contest, story: Str, taken: [Slot]) {
-  require every slot in taken { shares_topic(next, story, slot) }
+  require every slot in taken { has_topic_below_lead(next, story, slot) }
   require taken.size < 2 or taken[0] < taken[1], taken.size < 3 or taken[1] < taken[2]
   claim taken.size < 2 or is_full_without(next, story, lead)
   claim taken.size < 3 or is_barred(next, contest, story)
@@ -112,22 +113,23 @@ proof fn barred_story_is_no_threat(next: Draft, contest: Contest, story: Str) {
   claim if cannot_lead(next, contest, story) { is_no_threat(next, contest, story) }
 }
 
-// `best` has won the lead. If it or another of its topic left a slot for that, it's `freed`, which
-// is otherwise the lead.
-proof fn winner_is_best(earlier: Draft, next: Draft, contest: Contest, best: Str, freed: Slot) {
+// `best` has won the lead. If it or another of its topic left a slot for that, it's `freed`.
+proof fn winner_is_best(earlier: Draft, next: Draft, contest: Contest, best: Str, freed: Slot?) {
   require identical(next.refresh, earlier.refresh),
     demands.is_uncontested(earlier.refresh, earlier.placement)
   require could_win(earlier, contest, best, lead)
   require earlier.refresh.before.story_in(lead) != best
     or rules.has_room(next.refresh.desk, next.placement, best, lead)
-  require freed == lead
-    or (shares_topic(earlier, best, freed)
-      and (earlier.placement.story_in(freed) == best or could_win(earlier, contest, best, freed)))
+  require if freed is some(slot) {
+    has_topic_below_lead(earlier, best, slot)
+      and (earlier.placement.story_in(slot) == best or could_win(earlier, contest, best, slot))
+  }
+
   require every slot: Slot {
     next.placement.story_in(slot)
       == if slot == lead {
         best
-      } else if slot == freed {
+      } else if freed == slot {
         none
       } else {
         earlier.placement.story_in(slot)
@@ -144,7 +146,7 @@ proof fn winner_is_best(earlier: Draft, next: Draft, contest: Contest, best: Str
   claim every story: Text { is_no_threat(next, contest, story) }
 
   prove every story: Text {
-    if is_uk(next, story) and is_off_page(next, story) and rivals_the_lead(next, contest, story) {
+    if is_uk(next, story) and is_waiting(next, story) and rivals_the_lead(next, contest, story) {
       is_barred(earlier, contest, story)
     }
   }
@@ -167,7 +169,7 @@ proof fn newcomer_is_no_rival(
   story: Str,
   slot: Slot,
 ) {
-  require identical(next.refresh, earlier.refresh), is_off_page(earlier, story)
+  require identical(next.refresh, earlier.refresh), is_waiting(earlier, story)
   require earlier.refresh.desk.stories.get(story)?.section == section_of(slot),
     earlier.is_at_home(slot)
   require could_win(earlier, contest, story, slot),
