@@ -119,21 +119,15 @@ pub fn place(
     max_age: policy.max_age,
   })
 
-  compete(edit next, Contest { scores, margin: policy.margin })
+  contest = Contest { scores, margin: policy.margin }
+  compete(edit next, contest)
   spec placed = next
-  if policy.overtake is some(margin) {
-    put_in_order(edit next, Contest { scores, margin })
-    proof settled_page_is_in_order(next, before.after(next.placement, now), Contest {
-      scores,
-      margin,
-    })
+  if policy.overtake is some(percent) {
+    put_in_order(edit next, scores, percent)
+    proof settled_page_is_in_order(next, before.after(next.placement, now), scores, percent)
   }
 
-  proof best_lead_goes_live(placed, next.placement, before.after(next.placement, now), Contest {
-    scores,
-    margin: policy.margin,
-  })
-
+  proof best_lead_goes_live(placed, next.placement, before.after(next.placement, now), contest)
   next.placement
 }
 
@@ -179,11 +173,19 @@ spec fn is_at_home_if_open(next: Draft, slot: Slot) -> Bool {
   not next.is_open(slot) or next.is_at_home(slot)
 }
 
+fn score_of(scores: Map<Text, Score>, story: Str) -> Int {
+  scores.get(story) else panic("a live story has a score")
+}
+
+// Whether a story outscores its rival by more than the percentage.
+fn outscores(scores: Map<Text, Score>, story: Str, rival: Str, percent: Margin) -> Bool {
+  score_of(scores, story) * 100 > score_of(scores, rival) * (100 + Int(percent))
+}
+
+// The scores, and the margin by which a story has to win a slot. That's always `--margin`.
 type Contest { scores: read Map<Text, Score>, margin: Margin }
 
-fn Contest.score(self, story: Str) -> Int {
-  @scores.get(story) else panic("a live story has a score")
-}
+fn Contest.score(self, story: Str) -> Int { score_of(@scores, story) }
 
 // The live stories, best first. Of two with the same score, the one published first is better.
 fn Contest.ranked(self, desk: Desk) -> List<Text> {
@@ -193,14 +195,10 @@ fn Contest.ranked(self, desk: Desk) -> List<Text> {
   desk.stories.keys().filter(story => desk.is_live(story)).sorted_by(story => -@score(story))
 }
 
-fn Contest.score_in(self, placement: Placement, slot: Slot) -> Int {
-  @score(placement.story_in(slot) else panic("the slot has a story"))
-}
-
 // Whether a story is good enough for a slot that `holder` is in. Any story beats a gap.
 fn Contest.beats(self, story: Str, holder: Str?) -> Bool {
   rival = holder else return true
-  @score(story) * 100 > @score(rival) * (100 + Int(@margin))
+  outscores(@scores, story, rival, @margin)
 }
 
 // Orders slots from the cheapest to give away: gaps from the top down, and then stories from the
@@ -365,36 +363,41 @@ fn offer_a_slot(edit next: Draft, contest: Contest, story: Str) {
 }
 
 // Goes once down each section, and lets strong stories overtake weak ones.
-fn put_in_order(edit next: Draft, contest: Contest) {
+fn put_in_order(edit next: Draft, scores: Map<Text, Score>, percent: Margin) {
   proved require next.refresh.has_overtaking and rules.fills_gaps(next.refresh, next.placement)
   proved require every slot: Slot { is_at_home_if_open(next, slot) }
   claim identical(next.refresh, old next.refresh)
   claim rules.fills_gaps(next.refresh, next.placement)
   claim rules.only_reorders(next.refresh, old next.placement, next.placement)
-  claim every slot: Slot { is_settled(next, contest, slot) }
+  claim every slot: Slot { is_settled(next, scores, percent, slot) }
 
   for index, slot in layout.slots {
     invariant identical(next.refresh, old next.refresh)
     invariant rules.fills_gaps(next.refresh, next.placement)
     invariant rules.only_reorders(next.refresh, old next.placement, next.placement)
     invariant every other: Slot { is_at_home_if_open(next, other) }
-    invariant every done: Slot { done >= index or is_settled(next, contest, done) }
+    invariant every done: Slot { done >= index or is_settled(next, scores, percent, done) }
 
-    if overtaker(next, contest, slot) is some(lower) { next.swap(slot, lower) }
+    if overtaker(next, scores, percent, slot) is some(lower) { next.swap(slot, lower) }
   }
 }
 
 // No story further down may overtake the one in `upper`.
-spec fn is_settled(next: Draft, contest: Contest, upper: Slot) -> Bool {
+spec fn is_settled(next: Draft, scores: Map<Text, Score>, percent: Margin, upper: Slot) -> Bool {
   every lower: Slot {
-    if can_swap(next, upper, lower) { is_within(next, contest, upper, lower, contest.margin) }
+    if can_swap(next, upper, lower) { is_within(next, scores, upper, lower, percent) }
   }
 }
 
-proof fn settled_page_is_in_order(next: Draft, shown: Page, contest: Contest) {
-  require every slot: Slot { is_settled(next, contest, slot) }
+proof fn settled_page_is_in_order(
+  next: Draft,
+  shown: Page,
+  scores: Map<Text, Score>,
+  percent: Margin,
+) {
+  require every slot: Slot { is_settled(next, scores, percent, slot) }
   require every slot: Slot { shown.story_in(slot) == next.placement.story_in(slot) }
-  claim rules.is_in_order(next.refresh, shown, contest.scores, contest.margin)
+  claim rules.is_in_order(next.refresh, shown, scores, percent)
 
   prove every slot, occupant in shown.occupants {
     next.is_movable(slot) == rules.is_movable(next.refresh, slot, occupant.story)
@@ -409,33 +412,42 @@ spec fn can_swap(next: Draft, upper: Slot, lower: Slot) -> Bool {
 }
 
 // The story in `other` doesn't outscore the one in `slot` by more than the percentage.
-spec fn is_within(next: Draft, contest: Contest, slot: Slot, other: Slot, percent: Int) -> Bool {
+spec fn is_within(
+  next: Draft,
+  scores: Map<Text, Score>,
+  slot: Slot,
+  other: Slot,
+  percent: Int,
+) -> Bool {
   next.placement.story_in(slot) is some(story)
     and next.placement.story_in(other) is some(rival)
-    and contest.scores.get(story) is some(a)
-    and contest.scores.get(rival) is some(b)
+    and scores.get(story) is some(a)
+    and scores.get(rival) is some(b)
     and Int(b) * 100 <= Int(a) * (100 + percent)
 }
 
 // The slot of the best movable story further down the section, if it may overtake the one in
 // `upper`. Of two with the same score, the one higher on the page is better.
-fn overtaker(next: Draft, contest: Contest, upper: Slot) -> Slot? {
+fn overtaker(next: Draft, scores: Map<Text, Score>, percent: Margin, upper: Slot) -> Slot? {
   claim if result is some(best) {
     can_swap(next, upper, best)
-      and not is_within(next, contest, upper, best, contest.margin)
-      and is_within(next, contest, best, upper, 0)
+      and not is_within(next, scores, upper, best, percent)
+      and is_within(next, scores, best, upper, 0)
       and every lower: Slot {
-        if can_swap(next, upper, lower) { is_within(next, contest, best, lower, 0) }
+        if can_swap(next, upper, lower) { is_within(next, scores, best, lower, 0) }
       }
   } else {
-    is_settled(next, contest, upper)
+    is_settled(next, scores, percent, upper)
   }
 
   if not next.is_movable(upper) { return none }
   below = section_of(upper).slots().filter(slot => slot > upper and next.is_movable(slot))
   prove every lower: Slot { can_swap(next, upper, lower) == below.has(lower) }
-  best = try below.min_by(slot => (-contest.score_in(next.placement, slot), slot))
-  prove every lower in below { is_within(next, contest, best, lower, 0) }
-  story = next.placement.story_in(best) else panic("the slot has a story")
-  if contest.beats(story, next.placement.story_in(upper)) { best } else { none }
+  best = try below.min_by(slot => (-score_of(scores, story_at(next, slot)), slot))
+  prove every lower in below { is_within(next, scores, best, lower, 0) }
+  if outscores(scores, story_at(next, best), story_at(next, upper), percent) { best } else { none }
+}
+
+fn story_at(next: Draft, slot: Slot) -> Str {
+  next.placement.story_in(slot) else panic("the slot has a story")
 }
