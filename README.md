@@ -45,18 +45,29 @@ It exits with 0 whether or not the pages differ, 1 if the Python module raises a
 ## The page
 England, Scotland, Wales and Northern Ireland each have an edition. It shows six UK slots, `uk-1` (the lead) to `uk-6`, and then two of its own, such as `wales-1` and `wales-2`. The page is refreshed every ten minutes and at each event, from the day's first event until midnight.
 
-The old module, legacy/homepage.py, scores a story by its priority, its age, its readers and its time on show. Then it sorts the whole page again. The new placement starts from the page before, and at each refresh:
+The old module, legacy/homepage.py, scores a story by its priority, its age, its readers and its time on show. Then it sorts the whole page again. The new placement starts from the page before, and works with these terms:
 
-1. Withdrawn stories leave, and pinned ones take their slots.
-2. Breaking news takes the highest slot of its section that has no pin or other breaking news. If there's none, a story that has no slot replaces the oldest unpinned breaking story there, so long as that broke in an earlier minute. It's breaking for an hour, and meanwhile scores can move it only to the lead, by step 4.
-3. Every other story keeps its slot for a minimum stay of 30 minutes (`--stay`).
-4. After its stay, a story can be replaced by one that outscores it by more than 15% (`--margin`). The best UK story that's *free to lead* takes the lead in that way, or if it's empty, but a lead that's pinned, breaking or in its stay can't be won. A story on the page is free to lead if it isn't pinned and has finished its stay, even if it's breaking. A waiting one is free to lead if it fits the topic limit. So is one whose topic has exactly two slots below the lead, if it outscores one of those stories by more than the margin, and that one isn't pinned, breaking or in its stay. That story leaves if the newcomer wins the lead. Any other newcomer takes a gap or the weakest story's slot, and nothing is reordered unless you ask for step 6.
-5. A topic may have two UK slots, and one of each nation's. Pins and breaking news can go over that. The topic then loses its weakest story that isn't pinned or breaking, even if that's the lead, once that story's stay ends.
-6. With `--overtake PERCENT`, from 0 to 65535, each section is then put in order. Going down it once, each *movable* story swaps with the best movable one below it, if that outscores it by more than PERCENT. A story is movable if it isn't the lead, pinned or breaking, and has finished its stay or has only come to its slot in this refresh. However often it swaps, it makes one move.
+- A story has a **minimum stay** of 30 minutes in each slot that it comes to (`--stay`). Only steps 1 and 2 can cut that short.
+- A slot is **open** if it's empty, or if its story has finished its stay and isn't pinned or breaking.
+- A story **beats** another if it outscores it by more than the margin, which is 15% (`--margin`).
+- A story is **waiting** if it's off the page, and is neither withdrawn nor stale (see step 3).
+- The **topic limit** lets a topic have two UK slots, and one of each nation's. Only pins and breaking news can go over it.
+
+Each refresh then goes through eight steps.
+
+1. **Withdrawals and pins.** Withdrawn stories leave, and pinned ones take their slots.
+2. **Breaking news.** A story is breaking for an hour. It takes the highest slot of its section that has no pin or other breaking news. If there's none, a story that has no slot replaces the oldest unpinned breaking story there, so long as that broke in an earlier minute. During its hour, scores can move it only to the lead.
+3. **Age.** With `--max-age MINUTES`, from 1 to 1440, a story is *stale* once that long has passed since it was published, except while it's pinned or breaking. Each stale story whose stay is over leaves the page, as "too old, at 67 min". Stale stories are passed over for every slot, so a slot may go to a weaker story or be left empty. A pin or breaking news still brings an old story back. The option adds no refreshes, and doesn't affect the old side.
+4. **Pins that have ended.** A nation's story leaves a UK slot once that slot is open.
+5. **Topics.** A topic that's over its limit loses its weakest story that isn't pinned or breaking, once that story's stay ends. That may be the lead.
+6. **The lead.** If the lead's slot is open, the best UK story that's *free to lead* takes it, so long as it's empty or that story beats the one there. Three kinds of story are free to lead.
+   - A story on the page is free to lead if it isn't pinned and has finished its stay, even if it's breaking.
+   - A waiting story is free to lead if it fits the topic limit.
+   - A waiting story is also free to lead if its topic has exactly two slots below the lead, and it beats the story in one of them that's open. That story leaves if the newcomer wins the lead.
+7. **The other slots.** Each waiting story in turn, from the best down, looks at the open slots of its section that the topic limit allows. It takes the highest empty one, or else replaces the weakest story there if it beats it. Nothing else is reordered.
+8. **Overtaking.** With `--overtake PERCENT`, from 0 to 65535, each section is then put in order. Going down it once, each *movable* story swaps with the best movable one below it, if that outscores it by more than PERCENT. A story is movable if it isn't the lead, pinned or breaking, and has finished its stay or has only come to its slot in this refresh. However often it swaps, it makes one move.
 
 Unpinning doesn't undo a pin at once. An unpinned story keeps its slot for the rest of its stay or its breaking hour, with only the exceptions that those steps give any story. So it takes another pin for an editor to move it sooner.
-
-With `--max-age MINUTES`, from 1 to 1440, a story is **stale** once that long has passed since it was published, except while it's pinned or breaking. Straight after step 2, each stale story whose stay is over leaves the page, as "too old, at 67 min". One that's in its stay finishes it first, since only an editor or breaking news may cut a stay short. Stale stories are passed over for every slot, so a slot may go to a weaker story or be left empty. A pin or breaking news still brings an old story back. The option adds no refreshes, and doesn't affect the old side.
 
 A move that no editor or breaking news forced is **needless** if it cuts a stay short, if it's a *bounce* (a return to the page, or to the last slot, within an hour of leaving) or if it's a *shuffle* (a change of slot within a section, other than to or from the lead). Both sides are judged alike, and each move is counted once. A swap forces nothing, so it's often a shuffle or a bounce. Nor does a story's age.
 
