@@ -65,11 +65,15 @@ pub fn place(
     if minute >= now {
       rules.keeps_no_news_waiting(before.after(result, now), desk, minute)
     }
+  } by {
+    rules.no_news_waits_later(refresh, result, before.after(result, now))
   }
 
   // Breaking news that no editor has touched leaves its slot only to take the lead, or for newer
   // news in a full section.
-  claim rules.drops_no_news_needlessly(refresh, before.after(result, now))
+  claim rules.drops_no_news_needlessly(refresh, before.after(result, now)) by {
+    rules.dropped_news_has_cause(refresh, result, before.after(result, now))
+  }
 
   // When nothing is pinned, and any breaking news broke earlier and is on the page already, nothing
   // but a withdrawal can move a story during its stay, or restart its clock.

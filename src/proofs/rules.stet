@@ -271,6 +271,19 @@ spec fn was_in(shown: Page, story: Str, section: Section) -> Bool {
   }
 }
 
+// No story begins to break between refreshes, so none comes to need a slot then.
+pub proof fn no_news_waits_later(refresh: Refresh, next: Placement, shown: Page) {
+  require shows_breaking_news(refresh, next), is_page_of(refresh, next, shown)
+  claim every minute: Minute {
+    if minute >= refresh.now { keeps_no_news_waiting(shown, refresh.desk, minute) }
+  }
+}
+
+pub proof fn dropped_news_has_cause(refresh: Refresh, next: Placement, shown: Page) {
+  require holds_breaking_news(refresh, next), is_page_of(refresh, next, shown)
+  claim drops_no_news_needlessly(refresh, shown)
+}
+
 pub proof fn old_story_has_cause(refresh: Refresh, next: Placement, shown: Page) {
   require keeps_max_age(refresh, next), obeys_pins(refresh, next), is_page_of(refresh, next, shown)
   require keeps_nations_apart(shown, refresh.desk)
