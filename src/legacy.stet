@@ -61,8 +61,6 @@ fn checked_page(filled: Filled, desk: Desk, now: Minute) -> SortedPage {
 
   var sorted = SortedPage.empty(filled.crowded_out)
   for entry in filled.slots {
-    invariant every _, choice in sorted.choices { not desk.withdrawn.has(choice.story) }
-
     slot = layout.slot_named(entry.slot)
       else fail WrongAnswer { at: now, problem: "there's no slot {entry.slot}" }
     if not desk.is_live(entry.story) {

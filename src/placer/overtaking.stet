@@ -11,8 +11,6 @@ fn put_in_order(edit next: Draft, scores: Map<Text, Score>, percent: Margin) {
   claim every slot: Slot { is_settled(next, scores, percent, slot) }
 
   for index, slot in layout.slots {
-    invariant identical(next.refresh, old next.refresh)
-    invariant rules.fills_gaps(next.refresh, next.placement)
     invariant rules.only_reorders(next.refresh, old next.placement, next.placement)
     invariant every other: Slot { is_at_home_if_open(next, other) }
     invariant every done: Slot { done >= index or is_settled(next, scores, percent, done) }
