@@ -29,8 +29,7 @@ These are about the new placement, except that the first two and the last hold f
 - Each side has its own copy of the old module, which remembers that side's pages. So the new side sees the scores that it would see after taking over.
 - A stay is in one slot, so a move to another is a displacement. A pin or breaking news displaces only the story whose slot it takes, and nothing is pushed down.
 - A displaced story that isn't stale competes at once for any slot that's open, and starts a new stay there. With `--overtake`, it may then overtake others.
-- A nation's story reaches a UK slot only by a pin, and then leaves the nation's slot. Once it's unpinned, its stay is over and it isn't breaking, it competes for its nation's slots again, unless it's stale.
-- A slot stays empty if each waiting story of its section is stale or doesn't fit the topic limit. Only the lead is filled from below.
+- A nation's story reaches a UK slot only by a pin, and then leaves the nation's slot. When it has left the UK slot, it competes for its nation's slots again, unless it's stale.
 - Of two waiting stories with the same score, the one published first is preferred.
 
 ### Breaking news

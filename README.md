@@ -1,49 +1,103 @@
 # Homepage slots in shadow
 
-`shadow` tries out a new way to fill a broadcaster's homepage, beside the old Python module that does it now. It keeps that module's scores and replaces its placement. It replays a news day through both, and shows each page that differs, with the reason for every move.
-
-On the invented day that's built in, the old placement makes 470 moves, of which 329 are needless. The new one makes 169, of which 7 are needless, and the average age of its stories is the same. The price is order: the new page is out of order for 976 minutes, and the old one never is. With `--overtake 15`, that falls to 163 minutes, for 230 moves, of which 65 are needless.
+Editors want a homepage that's fresh, but whose stories don't keep jumping around. Today an old Python module scores the stories, and sorts the whole page again at every refresh. `shadow` tries out a new placement, which keeps that module's scores but moves a story only for a reason. It replays a news day through both, and shows each page that differs, with the reason for every move. Editors can then see what would change before the new placement takes over.
 
 ## Running it
 Building needs Python 3.11 and a C compiler. Keep the whole of out/ together, since it holds the Python module too.
 
     stet release -o out/shadow
 
-    out/shadow                         # the invented day, days/storm-day.txt
+A day is a file of events. This one is days/two-stories.txt:
+
+    23:20 publish choir wales culture 2 Choir wins a prize
+    23:30 publish steel wales business 4 Steelworks to close
+
+This command replays it, and shows what readers in Wales would see:
+
+    out/shadow days/two-stories.txt --edition wales
+
+    23:20  the pages agree
+      desk: choir is published (wales, culture): Choir wins a prize
+      old:  choir  off -> wales-1  re-sorted, with a score of 200
+      new:  choir  off -> wales-1  fills an empty slot, with a score of 200
+
+    23:30  the pages differ in Wales
+      desk: steel is published (wales, business): Steelworks to close
+      old:  steel  off -> wales-1      re-sorted, with a score of 400
+      old:  choir  wales-1 -> wales-2  re-sorted, with a score of 194 [needless: stay cut short at 10 min]
+      new:  steel  off -> wales-2      fills an empty slot, with a score of 400
+
+         slot     old      score   held  new      score    held
+         uk-1     (empty)                (empty)
+         uk-2     (empty)                (empty)
+         uk-3     (empty)                (empty)
+         uk-4     (empty)                (empty)
+         uk-5     (empty)                (empty)
+         uk-6     (empty)                (empty)
+      *  wales-1  steel      400  0 min  choir      194  10 min
+      *  wales-2  choir      194  0 min  steel      400   0 min
+
+    The day, with a minimum stay of 30 min and a margin of 15%
+
+                              old     new
+      Moves                     3       2
+        from slot to slot       1       0
+      Needless moves            1       0
+        stays cut short         1       0
+        bounces                 0       0
+        shuffles                0       0
+      Average age on show  17 min  17 min
+      Time out of order     0 min  30 min
+
+             differing pages  time apart
+      Wales                1      30 min
+
+A `*` marks a slot that differs. The old side moves choir down after only ten minutes, to make way for a better story. The new side leaves it where readers last saw it.
+
+If you name no day, the command replays a whole invented one, days/storm-day.txt.
+
+    out/shadow                         # the invented day's whole report
     out/shadow --summary               # only its totals
     out/shadow --edition wales         # only what readers in Wales see
     out/shadow --story resignation     # where one story has been, and for how long
     out/shadow --stay 60 --margin 25   # try a steadier page
     out/shadow --overtake 25           # let strong stories overtake weak ones
     out/shadow --max-age 240           # take stories off the page once they're four hours old
-    out/shadow test/short-day.txt      # a day of your own
-
-Here's part of the Welsh edition's day. A `*` marks a slot that differs.
-
-    07:52  the pages differ in Wales
-      desk: bridge is published (uk, weather): Severn crossings shut after lorries overturn
-      desk: bridge is breaking news
-      old:  bridge           off -> uk-2   breaking news
-      old:  rail-strike      uk-2 -> uk-3  displaced by breaking news, bridge; re-sorted, with a score of 336
-      old:  school-closures  uk-3 -> off   its topic is over the limit
-      new:  bridge           off -> uk-2   breaking news
-      new:  rail-strike      uk-2 -> uk-6  displaced by breaking news, bridge; fills an empty slot, with a score of 340
-      new:  school-closures  uk-6 -> off   its topic is over the limit
-
-         slot     old            score     held  new            score     held
-         uk-1     storm            230   32 min  storm            224   32 min
-         uk-2     bridge           750    0 min  bridge           750    0 min
-      *  uk-3     rail-strike      336    0 min  waiting-lists    204  112 min
-      *  uk-4     retail           254   32 min  hoard            251   42 min
-      *  uk-5     hoard            251   42 min  retail           254   47 min
-      *  uk-6     waiting-lists    213    2 min  rail-strike      340    0 min
-         wales-1  steel            272  112 min  steel            272  112 min
-         wales-2  choir            148  112 min  choir            148  112 min
 
 It exits with 0 whether or not the pages differ, 1 if the Python module raises an error or its answer breaks a rule, 2 for a bad day or option or if out/ is incomplete, and 3 if the report couldn't be written. A closed pipe ends it quietly with 141. If Python's process dies, or returns a value of the wrong type or range, it stops with 101 and a trace.
 
+On a four-core machine, the invented day takes about 0.1 seconds. A day of 4,320 stories with a refresh in every minute takes about 30 seconds.
+
+## Reading the totals
+The totals weigh how steady each side's page is against how well it's ordered.
+
+A move that no editor or breaking news forced is **needless** if it cuts a story's minimum stay short, if it's a bounce or if it's a shuffle. A *bounce* is a return to the page, or to the last slot, within an hour of leaving. A *shuffle* is a change of slot within a section, other than to or from the lead. Both sides are judged alike, and each move is counted once. A story's age forces nothing. Nor does overtaking, so a swap is often a shuffle or a bounce.
+
+A page is **out of order** while a story outscores one above it in the same section by more than 50%, leaving out those that are pinned or breaking.
+
+On the invented day, the new placement is far steadier and as fresh as the old one, and the price is order.
+
+| | Old | New | New, with `--overtake 15` |
+|-|-|-|-|
+| Moves | 470 | 169 | 230 |
+| Needless moves | 329 | 7 | 65 |
+| Average age on show | 166 min | 166 min | 167 min |
+| Time out of order | 0 min | 976 min | 163 min |
+
+## Writing a day
+A day is a UTF-8 file with an event on each line, in order of time. A line may end with LF, CR LF or CR. One that starts with `#` is a comment.
+
+    06:00 publish m4 wales weather 3 Floods close the M4
+    06:20 readers m4 12000
+    06:30 breaking m4
+    06:45 pin m4 uk-2
+    08:00 unpin m4
+    09:10 withdraw m4
+
+`publish` takes a name (a to z, digits and hyphens), a section (uk, england, scotland, wales or ni), a topic (politics, business, health, world, weather, crime, science, culture or sport), a priority from 1 to 5 (the highest) and a headline. `readers` says how many are reading the story now.
+
 ## The page
-England, Scotland, Wales and Northern Ireland each have an edition. It shows six UK slots, `uk-1` (the lead) to `uk-6`, and then two of its own, such as `wales-1` and `wales-2`. The page is refreshed every ten minutes and at each event, from the day's first event until midnight.
+England, Scotland, Wales and Northern Ireland each have an edition. It shows six UK slots, `uk-1` (the lead) to `uk-6`, and then two of its own, such as `wales-1` and `wales-2`. The UK's slots make up one *section*, and each nation's make up another. The page is refreshed every ten minutes and at each event, from the day's first event until midnight.
 
 The old module, legacy/homepage.py, scores a story by its priority, its age, its readers and its time on show. Then it sorts the whole page again. The new placement starts from the page before, and works with these terms:
 
@@ -69,79 +123,46 @@ Each refresh then goes through eight steps.
 
 Unpinning doesn't undo a pin at once. An unpinned story keeps its slot for the rest of its stay or its breaking hour, with only the exceptions that those steps give any story. So it takes another pin for an editor to move it sooner.
 
-A move that no editor or breaking news forced is **needless** if it cuts a stay short, if it's a *bounce* (a return to the page, or to the last slot, within an hour of leaving) or if it's a *shuffle* (a change of slot within a section, other than to or from the lead). Both sides are judged alike, and each move is counted once. A swap forces nothing, so it's often a shuffle or a bounce. Nor does a story's age.
+## What's proved and what's only tested
+The three rules in SPEC.md are **proved** for every page that the new side shows, on any day, with any scores and any options:
 
-A page is **out of order** while a story outscores one above it in the same section by more than 50%, leaving out those that are pinned or breaking. The totals give each side's time out of order, with or without `--overtake`.
+1. A story appears at most once on any edition.
+2. A withdrawn story leaves immediately, even if it's pinned.
+3. Otherwise, only an editor or breaking news can displace a story before its minimum stay ends.
 
-## Writing a day
-A day is a UTF-8 file with an event on each line, in order of time. A line may end with LF, CR LF or CR. One that starts with `#` is a comment.
+These are proved of the new side too:
 
-    06:00 publish m4 wales weather 3 Floods close the M4
-    06:20 readers m4 12000
-    06:30 breaking m4
-    06:45 pin m4 uk-2
-    08:00 unpin m4
-    09:10 withdraw m4
-
-`publish` takes a name (a to z, digits and hyphens), a section (uk, england, scotland, wales or ni), a topic (politics, business, health, world, weather, crime, science, culture or sport), a priority from 1 to 5 (the highest) and a headline. `readers` says how many are reading the story now.
-
-## What's proved
-These hold for every page that the new side shows, all through any day, whatever scores Python gives it, with or without `--overtake` and `--max-age`. src/rules.stet states them.
-
-**The page**
-- No story is in two slots, so none appears twice on any edition.
-- A withdrawn story is off the page from the minute of its withdrawal, even if it was pinned.
-- A story keeps its slot until its minimum stay ends, unless it's withdrawn, an editor pins it elsewhere or pins another story there, breaking news takes the slot, or it rises in the minute when it breaks.
-- Each story that's pinned is in the slot that it's pinned to.
-- A nation's slots show only that nation's stories, and a story comes to a slot outside its section only by a pin.
-- Only a pin or breaking news can put a topic over its limit. While it's over, its stories may still rise to the lead or swap slots, since that adds none.
-- A slot is empty only if each of its section's stories that's off the page is withdrawn, stale or ruled out by the topic limit. The lead can still be empty while there are stories below it.
-
-**The lead**
-- No story is made the lead for its score above a UK story on the page that outscores it, unless that one is pinned or is in a stay that began earlier. That covers every new lead but a pin, and breaking news that has just broken, was off the page or has lost its slot to a pin.
-- The rules above for stays and topic limits cover the choice of the lead too.
-
-**Breaking news**
-- In every minute, a breaking story that hasn't been withdrawn is on the page, unless each slot of its section has a pin or a story that broke at least as recently.
-- When it comes to a slot without a pin, only pins and other breaking news are above it in its section.
-- During its hour, it leaves its slot only for a pin or a withdrawal, to rise in the minute when it breaks, because other breaking news replaces it, or to win the lead. That last is only for a UK story that has finished its stay, and a lead that isn't pinned, breaking or in its stay.
-- It's replaced only by a story that broke in a later minute, has no slot of its own to keep, and finds all of its section held by pins and breaking news. The story that goes is the oldest news there that isn't pinned, or the lower of two that broke in one minute.
-
-**With `--max-age`**
+- A pinned story is in the slot that it's pinned to, and a nation's slots show only that nation's stories.
+- Only a pin or breaking news can put a topic over its limit, and no slot is empty while a waiting story of its section fits that limit.
+- A breaking story that hasn't been withdrawn is on the page, unless pins and news at least as recent fill its section. It comes in below only pins and other breaking news, and other news replaces it only if that's newer and has nowhere else to go.
+- No story is made the lead for its score above a better UK story on the page, unless that one is pinned or is in a stay that began earlier.
 - A stale story never comes to a slot, and no refresh leaves one on the page once its stay is over.
-- Age never takes a pinned story or breaking news off the page, or keeps one off it.
+- Overtaking moves only movable stories, and only within their sections. It leaves none below a movable one that it outscores by more than PERCENT.
+- Each story that leaves a slot is given a reason. A reason that blames a withdrawal, a pin that's in force, breaking news or age is true.
+- The page is refreshed at each event and at least every ten minutes, and each refresh knows of just the events so far.
 
-**With `--overtake`**
-- No refresh leaves a movable story below a movable story of its section that it outscores by more than PERCENT.
-- Overtaking moves only movable stories, so it never cuts a stay short, or moves the lead, a pinned story or breaking news.
-- It doesn't change which stories that refresh shows on any edition. But a swap starts new stays, so later pages may have different stories.
+The proofs start from a day that has been read, take the layout as given, and stop before the report is written. They don't say that the best stories are chosen, or that a run finishes.
 
-**Reasons**
-- Each story that leaves a slot is given a reason.
-- If the reason is that it's withdrawn, is pinned elsewhere, rises as it breaks, or is displaced by a pin or breaking news, that's true. "Too old" is said only of a stale story, and with its true age.
-- Any other reason is given only after the story's stay. That it's true is only tested, and that includes "no longer pinned to a UK slot".
-- A story that comes to a slot is said to be "pinned by an editor" if it's pinned there, and "breaking news" if it's breaking and isn't pinned. Neither is said of any other.
+It's **checked on every refresh** that Python scores every story that's published and not withdrawn, and that the old page keeps the first two rules. Otherwise the replay stops.
 
-**The day's events**
-- A withdrawal is recorded at once and for good. A pin or breaking news is recorded at once unless the story is withdrawn. Nothing is withdrawn, pinned or breaking without its event.
-- A pin lasts just until its story is unpinned, withdrawn or pinned elsewhere, or another story's pin takes the slot. A story is breaking for an hour from its latest `breaking`. Its section, its topic and the time when it was published never change.
-- The page is refreshed at each event and at least every ten minutes, from the first event until midnight. Each refresh starts from the page before, and knows of all the events so far, in order, and no others.
+The rest is **only tested**, on chosen days and on random ones, which are run through the real Python module and compared with separate models of the rules:
 
-The proofs start from a day that has been read, and stop at the pages and reasons that the new placement works out, before they're made into a report. They take the table of which slot is in which section as given. They don't say that Python answers or that a run finishes. Nor do they say that the best stories are chosen: a page that was filled with the worst ones would meet them, so long as the best of those led.
+- The tests check that better stories win the lead and the other slots, and only by more than the margin. They also check which swaps are made, and which breaking story gets which slot.
+- They check that a story leaves once it's free to, if its topic is over the limit or its pin to a UK slot has ended.
+- They check the new side's other reasons, all of the old side's, the totals and what's printed.
+- They check the reading of days and options, the layout and the Python module itself.
 
-**Checked on every refresh:** Python scores every live story, and the old page has no withdrawn story and none twice. Otherwise the replay stops.
+## Finding your way in the code
+NOTES.md has the rules that must always hold, and the finer ones that this page leaves out.
 
-**Only tested:**
-- That the best story that's free to lead does take the lead, and only by more than the margin, and which story its topic gives up for it.
-- That better stories do get on the page, in the slots described above.
-- That a story leaves once it's free to, if its topic is over the limit or its pin to a UK slot has ended.
-- The order in which several breaking stories take the slots that are free, and which of two that broke in the same minute gets a slot. Also that a story does rise as it breaks.
-- That a stale story's leaving is put down to its age and not to its topic or its pin's end, and that it leaves before its topic is counted.
-- Which swaps are made, and that each is won by more than PERCENT.
-- The new side's other reasons, including those for swaps, all of the old side's, and the list of moves that's made from them. That includes never saying that a score "isn't enough" when no score would have been.
-- Which moves are needless, the totals, and what's printed.
-- Reading a day and the options, the layout, what Python is told, and all of the Python.
+| Where | What it has |
+|-|-|
+| src/rules.stet | The proved rules for a page, by subject |
+| src/placer.stet | The eight steps of a refresh. Steps 1 to 3 are in src/demands.stet, and the others are in src/placer/ |
+| src/draft.stet | The page while it's being made up, which allows only the moves that keep the rules |
+| src/proofs/ | Every lemma, in a file that's named for the one whose rules or code it's about |
+| src/legacy.stet | The calls to the old module, and the checks on its answers |
+| src/old_reasons.stet | The reasons for the old side's moves |
+| src/checks/ | The tests' models and checks, for the days that src/random_days.tests draws |
 
-For those, the invented day and random ones are run through the real module. Each page and reason is checked against a separate statement of the rules, and each figure of the summary against a separate count of the pages. The slots of the new side's breaking news are compared with a plain model's, and some of the days have more of it than there are slots. So are the swaps and their reasons, starting from the same refresh without overtaking. So is the choice of the lead, and on some of the days the stories that want it mostly have full topics. A random day's moves and differing pages are also checked as they're printed. The printed figures and pages are tried with and without `--edition`.
-
-The invented day takes a fraction of a second. A day of 20,000 stories with a refresh in every minute takes over three minutes, nearly all of it in Python's scoring.
+The rules and the models repeat the code on purpose, so that one slip can't change both. Keep them apart from what they check.

@@ -4,6 +4,8 @@ import ./python { Python }
 import ./random_days { Drawn, breaking_night, random_day }
 import ./checks/totals
 
+const readme: Str = embed "../README.md"
+const readme_day: Str = embed "../days/two-stories.txt"
 const short_day: [u8] = embed "../test/short-day.txt"
 const short_report: [u8] = embed "../test/short-day.out"
 
@@ -65,6 +67,13 @@ fn check_report(folder: [(Str, [u8])], name: Str, options: Str) {
 }
 
 test "a short day's whole report" { expect shadow("short") == 0 and Stdout.out == short_report }
+
+test "README.md's example runs as it's shown" {
+  Fs.files["day"] = copy readme_day.bytes
+  expect shadow("day --edition wales") == 0
+  unindented = readme.replace("\n    ", "\n")
+  expect unindented.contains(readme_day) and unindented.contains(Stdout.out.utf8_lossy())
+}
 
 test "the invented day is replayed if no other is named" {
   expect shadow("") == 0

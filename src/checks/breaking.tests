@@ -1,4 +1,4 @@
-// A plain model of where the new side puts breaking news, from NOTES.md's words. It works in
+// A plain model of where the new side puts breaking news, from README.md and NOTES.md. It works in
 // rounds, so a story that's replaced just needs a slot again. whole_days.tests runs it.
 import ../layout { Slot }
 import ./record { Change, Record, section_name, slot_of, slots_in }

@@ -1,5 +1,5 @@
-// A plain model of overtaking, from NOTES.md's words. It starts from the page that the same refresh
-// gives without overtaking. whole_days.tests runs it.
+// A plain model of overtaking, from README.md and NOTES.md. It starts from the page that the same
+// refresh gives without overtaking. whole_days.tests runs it.
 import ../layout { Section, Slot, slot_name }
 import ./record { Change, section_name, slot_of, slots_in, story_in }
 import ../replay { Outcome }
